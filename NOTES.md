@@ -1,0 +1,23 @@
+# Notes
+
+## Open questions
+SPEC.md doesn't settle these. Each says what the package does today.
+
+- **Is `::ffff:10.0.0.1` the same address as `10.0.0.1`?** No. It stays an IPv6 address, so
+  `10.0.0.0/8` doesn't contain it. A caller who wants them treated alike calls `unmapped()`.
+- **Is `10.0.0.1/8` a network?** No, it's refused, since some programs read it as one machine and
+  others as all of `10.0.0.0/8`. `Interface.parse` reads it, and keeps both meanings apart.
+- **Is `example.com.` the same name as `example.com`?** Yes. The dot is dropped, so that it can't
+  get a name past a list. A resolver may then try its search domains on that name.
+- **Should a zone, as in `fe80::1%eth0`, be kept?** It's refused, since it only means something on
+  one machine, and dropping it would change which machine is meant.
+- **Is `fe80:1` a mistyped address?** It's read as the host `fe80` and the port 1, since nothing
+  tells it from `db1:5432`. A text with two colons or more is never read as a name.
+
+## Rules that must always hold
+1. A dotted number with a leading zero is refused, wherever it appears.
+2. A mask with a gap is refused, and any other mask means the prefix that it spells.
+3. A malformed numeric address never passes as a host name.
+4. Equal addresses print identically, and what's printed reads back as the same value.
+5. The prefixes for a range cover every address in it exactly once, and nothing outside it.
+6. No text, however long or strange, crashes or hangs the program that parses it.
