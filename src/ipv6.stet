@@ -1,4 +1,4 @@
-// The text of an IPv6 address, which is read as RFC 4291 says.
+// The text of an IPv6 address, which is read as RFC 4291 says and printed as RFC 5952 says.
 import u128 { U128 }
 import ./ipv4
 import ./problem { Problem }
@@ -56,6 +56,79 @@ fn read_group(field: [u8]) -> u16 fails Problem {
   var group = 0
   for c in field { group = group * 16 + (c.to_digit(16) else fail :bad_ipv6) }
   u16(group)
+}
+
+// Returns the IPv4 address in the last 32 bits, if the number is in ::ffff:0:0/96.
+pub fn mapped_ipv4(number: U128) -> u32? {
+  if number.high == 0 and (number.low >> 32) == 0xffff { u32.wrap(number.low) } else { none }
+}
+
+pub fn text(number: U128) -> Text {
+  if mapped_ipv4(number) is some(ending) { return "::ffff:{ipv4.text(ending)}" }
+  groups = to_groups(number)
+  (start, end) = longest_zero_run(groups)
+  var out = ""
+  if end - start < 2 {
+    write_groups(edit out, groups)
+  } else {
+    write_groups(edit out, groups[..start])
+    out.add("::")
+    write_groups(edit out, groups[end..])
+  }
+
+  out
+}
+
+// Returns where the run starts and ends. The first one wins a tie.
+fn longest_zero_run(groups: [u16; 8]) -> (GroupCount, GroupCount) {
+  claim result.0 <= result.1
+  claim every i in result.0..result.1 { groups[i] == 0 }
+
+  var best_start = 0, best_end = 0, start = 0
+  for i, group in groups {
+    if group != 0 {
+      start = i + 1
+    } else if i + 1 - start > best_end - best_start {
+      best_start = start
+      best_end = i + 1
+    }
+  }
+
+  (best_start, best_end)
+}
+
+fn write_groups(edit out: Text, groups: [u16]) {
+  for i, group in groups {
+    if i > 0 { out.push(':') }
+    write_group(edit out, group)
+  }
+}
+
+fn write_group(edit out: Text, group: u16) {
+  if group >= 0x1000 { out.push(hex_digit(group / 0x1000)) }
+  if group >= 0x100 { out.push(hex_digit(group / 0x100 % 16)) }
+  if group >= 0x10 { out.push(hex_digit(group / 0x10 % 16)) }
+  out.push(hex_digit(group % 16))
+}
+
+fn hex_digit(value: u16) -> Ascii {
+  require value < 16
+
+  if value < 10 { '0' + u8(value) } else { 'a' + u8(value - 10) }
+}
+
+fn to_groups(number: U128) -> [u16; 8] {
+  U128 { high, low } = number
+  [
+    u16.wrap(high >> 48),
+    u16.wrap(high >> 32),
+    u16.wrap(high >> 16),
+    u16.wrap(high),
+    u16.wrap(low >> 48),
+    u16.wrap(low >> 32),
+    u16.wrap(low >> 16),
+    u16.wrap(low),
+  ]
 }
 
 fn from_groups(groups: [u16; 8]) -> U128 {

@@ -23,7 +23,7 @@ test "a double colon may be at either end, and may stand for one group or all" {
 }
 
 test "the groups have to come to eight" {
-  text = each(
+  spelling = each(
     "",
     "1:2:3:4:5:6:7",
     "1:2:3:4:5:6:7:8:9",
@@ -35,7 +35,7 @@ test "the groups have to come to eight" {
     "1.2.3.4",
   )
 
-  expect read(text) fails :bad_ipv6
+  expect read(spelling) fails :bad_ipv6
 }
 
 test "stray colons and bad groups are refused" {
@@ -60,17 +60,52 @@ test "it agrees with the standard library on each way to arrange up to ten field
   ending = each("", "aB", "1.2.3.4")
   for count in 1..10 {
     for blanks in 0..1 << count {
-      var text = ""
+      var spelling = ""
       for i in 0..count {
-        text.add(if ((blanks >> i) & 1) == 1 { ":" } else { "{i + 1}:" })
+        spelling.add(if ((blanks >> i) & 1) == 1 { ":" } else { "{i + 1}:" })
       }
 
-      text.add(ending)
-      if addr.parse(text) is some(:v6(high, low)) {
-        expect read(text) == U128 { high, low }
+      spelling.add(ending)
+      if addr.parse(spelling) is some(:v6(high, low)) {
+        expect read(spelling) == U128 { high, low }
       } else {
-        expect read(text) fails _
+        expect read(spelling) fails _
       }
     }
   }
 }
+
+test "the text is in lower case, without leading zeros" {
+  expect text(read("2001:0DB8:00AB:000C:1000:0100:0010:FFFF")) == "2001:db8:ab:c:1000:100:10:ffff"
+}
+
+test "the double colon takes the longest run of zeros, or the first, and never just one" {
+  expect text(read("2001:0:0:1:0:0:0:1")) == "2001:0:0:1::1"
+  expect text(read("2001:db8:0:0:1:0:0:1")) == "2001:db8::1:0:0:1"
+  expect text(read("2001:db8::1:1:1:1:1")) == "2001:db8:0:1:1:1:1:1"
+  expect text(read("0:0:0:0:0:0:0:0")) == "::"
+  expect text(read("1:0:0:0:0:0:0:0")) == "1::"
+}
+
+test "only a mapped address is printed with an IPv4 ending" {
+  expect text(read("::ffff:c000:201")) == "::ffff:192.0.2.1"
+  expect text(read("::192.0.2.1")) == "::c000:201"
+  expect text(read("1::ffff:192.0.2.1")) == "1::ffff:c000:201"
+  expect text(read("::1:ffff:192.0.2.1")) == "::1:ffff:c000:201"
+}
+
+test "it prints as the standard library does, wherever the zero groups are" {
+  filler: u16 = each(1, 0xab, 0xffff)
+  for zeros in 0..256 {
+    var groups: [u16; 8] = [0; 8]
+    for i in 0..8 {
+      if ((zeros >> i) & 1) == 0 { groups[i] = filler }
+    }
+
+    number = from_groups(groups)
+    expect text(number) == "{addr.Addr.v6(number.high, number.low)}"
+    expect read(text(number)) == number
+  }
+}
+
+test "what's printed reads back" (number: U128) { expect read(text(number)) == number }
