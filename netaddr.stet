@@ -5,6 +5,11 @@ pub module
 
 must not panic
 
+import ./src/address
 import ./src/problem
 
+pub type BitCount = address.BitCount
+
+pub type Address = address.Address
+pub type Family = address.Family
 pub type Problem = problem.Problem

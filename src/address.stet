@@ -1,0 +1,66 @@
+import u128 { U128 }
+import ./ipv4
+import ./ipv6
+import ./problem { Problem }
+
+pub type BitCount = Int where 0 <= it <= 128
+
+pub table Family | bits: BitCount {
+  v4             | 32
+  v6             | 128
+}
+
+// An IPv4 or IPv6 address. It keeps nothing of how it was spelled. Addresses sort by their numbers,
+// with all of IPv4 first.
+pub type Address { is_v6: Bool, pub readonly number: U128 }
+  claim @is_v6 or (@number.high == 0 and @number.low <= 0xffff_ffff)
+
+Address is Ordered
+
+pub fn Address.v4(number: u32) -> Address { Address { is_v6: false, number: U128 { low: number } } }
+
+pub fn Address.v6(number: U128) -> Address { Address { is_v6: true, number } }
+
+// Reads an address and nothing else, so there are no brackets, prefix length or port.
+pub fn Address.parse(text: Str) -> Address fails Problem {
+  claim if succeeds and result.family() == :v4 { text == result.text() }
+
+  if text.has(':') { Address.v6(ipv6.read(text)) } else { Address.v4(ipv4.read(text)) }
+}
+
+// Takes 4 or 16 bytes in network order, and returns none for any other size.
+pub fn Address.from_bytes(bytes: [u8]) -> Address? {
+  match bytes.size {
+    4 => Address.v4(bytes.load_be32(0))
+    16 => Address.v6(U128 { high: bytes.load_be64(0), low: bytes.load_be64(8) })
+    else => none
+  }
+}
+
+// Returns 4 or 16 bytes in network order.
+pub fn Address.bytes(self) -> List<u8> {
+  bytes = @number.be_bytes()
+  copy bytes[if @is_v6 { 0 } else { 12 }..]
+}
+
+pub fn Address.family(self) -> Family {
+  if @is_v6 { :v6 } else { :v4 }
+}
+
+// Turns ::ffff:10.0.0.1 into 10.0.0.1, and leaves other addresses alone. A socket that listens on
+// both families reports IPv4 peers in that form, so call this before you look one up in a list.
+pub fn Address.unmapped(self) -> Address {
+  if ipv6.mapped_ipv4(@number) is some(number) { Address.v4(number) } else { self }
+}
+
+pub Address is Shown, FromText {
+  misfit = "must be an IP address"
+
+  fn read(text: Str) -> Address? {
+    Address.parse(text) catch _ { none }
+  }
+
+  fn text(self) -> Text {
+    if @is_v6 { ipv6.text(@number) } else { ipv4.text(u32(@number.low)) }
+  }
+}
