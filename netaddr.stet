@@ -6,10 +6,13 @@ pub module
 must not panic
 
 import ./src/address
+import ./src/network
 import ./src/problem
 
 pub type BitCount = address.BitCount
 
 pub type Address = address.Address
 pub type Family = address.Family
+pub type Interface = network.Interface
+pub type Network = network.Network
 pub type Problem = problem.Problem

@@ -47,6 +47,13 @@ pub fn Address.family(self) -> Family {
   if @is_v6 { :v6 } else { :v4 }
 }
 
+// The other modules work out addresses with this. The number has to fit the family.
+internal fn Address.with_number(self, number: U128) -> Address {
+  proved require @is_v6 or (number.high == 0 and number.low <= 0xffff_ffff)
+
+  Address { ..self, number }
+}
+
 // Turns ::ffff:10.0.0.1 into 10.0.0.1, and leaves other addresses alone. A socket that listens on
 // both families reports IPv4 peers in that form, so call this before you look one up in a list.
 pub fn Address.unmapped(self) -> Address {

@@ -1,9 +1,15 @@
 // Why a text was refused. No message repeats the text, so all of them are safe to log.
-pub table Problem | message: Str {
-  leading_zero    | "a number has a leading zero, which some programs read as octal"
-  bad_ipv4        | "an IPv4 address is four numbers from 0 to 255, with dots between them"
-  bad_ipv6        | "an IPv6 address is eight groups of 1 to 4 hex digits, and one :: may stand for some"
-  zone            | "an address can't have a %zone, which only means something on one machine"
+pub table Problem   | message: Str {
+  leading_zero      | "a number has a leading zero, which some programs read as octal"
+  bad_ipv4          | "an IPv4 address is four numbers from 0 to 255, with dots between them"
+  bad_ipv6          | "an IPv6 address is eight groups of 1 to 4 hex digits, and one :: may stand for some"
+  zone              | "an address can't have a %zone, which only means something on one machine"
+  missing_prefix    | "a network needs a / and a prefix length or a mask"
+  bad_prefix_length | "a prefix length is a number from 0 to 32 for IPv4, or to 128 for IPv6"
+  bad_mask          | "a mask is written as an address"
+  mask_with_gap     | "a mask has to be all ones and then all zeros"
+  mixed_families    | "IPv4 and IPv6 can't be mixed in one network or range"
+  host_bits_set     | "the address has bits set after its prefix, so it may mean one machine or all"
 }
 
 pub Problem is Shown {

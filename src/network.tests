@@ -1,0 +1,63 @@
+fn at(text: Str) -> Address { Address.parse(text) }
+
+test "a length and a mask mean the same network" {
+  network = Network.parse(each("172.16.0.0/12", "172.16.0.0/255.240.0.0"))
+  expect network.text() == "172.16.0.0/12"
+  expect network.last() == at("172.31.255.255") and network.mask() == at("255.240.0.0")
+  expect Network.parse("2001:DB8:0::/ffff:ffff::").text() == "2001:db8::/32"
+}
+
+test "a network holds both of its ends, and nothing beyond them" {
+  network = Network.parse("10.0.0.128/25")
+  expect network.contains(at("10.0.0.128")) and network.contains(at("10.0.0.255"))
+  expect not network.contains(at(each("10.0.0.127", "10.0.1.0", "::ffff:10.0.0.200")))
+}
+
+test "the shortest prefix holds its whole family, and the longest holds one address" {
+  expect Network.parse("0.0.0.0/0.0.0.0").last() == at("255.255.255.255")
+  expect Network.parse("::/0").last() == Address.v6(u128.max_value)
+  expect not Network.parse("::/0").contains(at("0.0.0.0"))
+  expect not Network.parse("0.0.0.0/0").contains(at("::"))
+  expect Network.parse("1.2.3.4/32").last() == at("1.2.3.4")
+  expect Network.parse("::1/128").last() == at("::1")
+}
+
+test "a mask with a gap is refused, and so is an inverted one" {
+  expect Network.parse(
+    "0.0.0.0/{each("255.0.255.0", "255.255.255.1", "255.253.0.0", "0.0.0.255")}"
+  ) fails :mask_with_gap
+  expect Network.parse(
+    "::/{each("ffff:0:ffff::", "ffff:ffff:ffff:fffe:8000::", "::1", "fff::")}"
+  ) fails :mask_with_gap
+}
+
+test "a prefix is spelled exactly" {
+  expect Network.parse(
+    "10.0.0.0/{each("33", "", "+8", "-0", "8 ", "8/8", "0xff000000")}"
+  ) fails :bad_prefix_length
+  expect Network.parse("::/129") fails :bad_prefix_length
+  expect Network.parse(
+    each("10.0.0.0/08", "010.0.0.0/8", "10.0.0.0/255.000.0.0")
+  ) fails :leading_zero
+  expect Network.parse(each("10.0.0.0/255.0", "::/ffff:")) fails :bad_mask
+  expect Network.parse(each("10.0.0.0/ff00::", "::/255.0.0.0")) fails :mixed_families
+  expect Network.parse("10.0.0.0") fails :missing_prefix
+  expect Network.parse("10/8") fails :bad_ipv4
+}
+
+test "an address with host bits is an interface, and not a network" {
+  expect Network.parse(each("10.0.0.1/8", "10.128.0.0/255.0.0.0", "::1/127")) fails :host_bits_set
+  interface = Interface.parse("10.0.0.1/255.0.0.0")
+  expect interface.address == at("10.0.0.1") and interface.network == Network.parse("10.0.0.0/8")
+  expect interface.text() == "10.0.0.1/8"
+}
+
+test "every length reads back, as a number and as a mask" (address: Address) {
+  for length in 0..=address.family().bits {
+    network = Network.containing(address, length) else panic("the length fits")
+    expect Network.parse(network.text()) == network
+    expect Network.parse("{network.first}/{network.mask()}") == network
+    interface = Interface { address, network }
+    expect Interface.parse(interface.text()) == interface
+  }
+}
