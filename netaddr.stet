@@ -8,6 +8,7 @@ must not panic
 import ./src/address
 import ./src/network
 import ./src/problem
+import ./src/range
 
 pub type BitCount = address.BitCount
 
@@ -16,3 +17,4 @@ pub type Family = address.Family
 pub type Interface = network.Interface
 pub type Network = network.Network
 pub type Problem = problem.Problem
+pub type Range = range.Range

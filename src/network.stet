@@ -26,6 +26,13 @@ pub fn Network.containing(address: Address, prefix_length: Int) -> Network? {
   Network { first: address.with_number(number), prefix_length }
 }
 
+internal fn Network.starting_at(first: Address, host_bit_count: BitCount) -> Network {
+  proved require host_bit_count <= first.family().bits
+  proved require first.number.bit_and(masks.low_bits(host_bit_count)) == u128.zero
+
+  Network { first, prefix_length: first.family().bits - host_bit_count }
+}
+
 // Reads 10.0.0.0/8 or 10.0.0.0/255.0.0.0. It refuses 10.0.0.1/8, which `Interface.parse` reads.
 pub fn Network.parse(text: Str) -> Network fails Problem {
   Interface { address, network } = Interface.parse(text)

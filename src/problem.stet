@@ -10,6 +10,8 @@ pub table Problem   | message: Str {
   mask_with_gap     | "a mask has to be all ones and then all zeros"
   mixed_families    | "IPv4 and IPv6 can't be mixed in one network or range"
   host_bits_set     | "the address has bits set after its prefix, so it may mean one machine or all"
+  bad_range         | "a range is two whole addresses with a hyphen between them"
+  reversed_range    | "a range's first address can't be after its last"
 }
 
 pub Problem is Shown {

@@ -1,0 +1,90 @@
+import u128 { U128 }
+import ./address { Address }
+import ./masks
+import ./network { Network }
+import ./problem { Problem }
+
+// The addresses from `first` to `last`, including both, such as 10.0.0.5-10.0.0.20.
+pub type Range { pub readonly first: Address, pub readonly last: Address }
+  claim @first.family() == @last.family() and @first <= @last
+
+Range is Ordered
+
+pub fn Range.new(first: Address, last: Address) -> Range fails Problem {
+  claim succeeds == (first.family() == last.family() and first <= last)
+  claim if succeeds { result.first == first and result.last == last }
+
+  if first.family() != last.family() { fail :mixed_families }
+  if first > last { fail :reversed_range }
+  Range { first, last }
+}
+
+// Both ends are written in full, since in 10.0.0.1-9 the 9 could be a last byte, a count or
+// 0.0.0.9.
+pub fn Range.parse(text: Str) -> Range fails Problem {
+  (before, after) = text.cut('-')
+  first = Address.parse(before)
+  end = after else fail :bad_range
+  if not (end.has('.') or end.has(':')) { fail :bad_range }
+  Range.new(first, Address.parse(end))
+}
+
+pub fn Range.contains(self, address: Address) -> Bool {
+  claim result
+    == (address.family() == @first.family()
+      and @first.number.value() <= address.number.value() <= @last.number.value())
+
+  @first <= address <= @last
+}
+
+// Returns the fewest networks that cover just this range, in ascending order.
+pub fn Range.prefixes(self) -> List<Network> {
+  // Each address in the range is in one of the networks, and any other address is in none.
+  claim every address: Address {
+    result.count(network => network.contains(address)) == if @contains(address) { 1 } else { 0 }
+  }
+
+  claim terminates
+
+  var networks = List<Network>(), rest = self
+  loop {
+    invariant rest.last == @last and @first <= rest.first
+    invariant every address: Address {
+      networks.count(network => network.contains(address))
+        == if @first <= address < rest.first { 1 } else { 0 }
+    }
+
+    decreases @last.number.value() - rest.first.number.value()
+
+    network = rest.leading_network()
+    networks.push(network)
+    end = network.last()
+    if end == @last { return networks }
+    rest = Range { first: end.with_number(end.number.wrapping_add(U128 { low: 1 })), last: @last }
+  }
+}
+
+// Returns the largest network that starts where the range does and stays inside it.
+fn Range.leading_network(self) -> Network {
+  claim result.first == @first and result.last() <= @last
+
+  // The network's size is limited by how its start is aligned, and by the room that's left.
+  room = @last.number.wrapping_sub(@first.number)
+  width = room.bit_width()
+  fitting = if room == masks.low_bits(width) { width } else { width - 1 }
+  host_bit_count = min(@first.number.trailing_zeros(), fitting)
+  proof masks.trailing_zeros_align(@first.number, host_bit_count)
+  proof masks.low_bits_grow(host_bit_count, fitting)
+  proof masks.width_bounds(room, width)
+  Network.starting_at(@first, host_bit_count)
+}
+
+pub Range is Shown, FromText {
+  misfit = "must be a range such as 10.0.0.5-10.0.0.20"
+
+  fn text(self) -> Text { "{@first}-{@last}" }
+
+  fn read(text: Str) -> Range? {
+    Range.parse(text) catch _ { none }
+  }
+}
