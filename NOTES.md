@@ -21,3 +21,10 @@ SPEC.md doesn't settle these. Each says what the package does today.
 4. Equal addresses print identically, and what's printed reads back as the same value.
 5. The prefixes for a range cover every address in it exactly once, and nothing outside it.
 6. No text, however long or strange, crashes or hangs the program that parses it.
+
+## Other rules
+- A text is numeric, and so never a name, if its last label is a number, if it has a dot and its
+  last label starts with a digit, or if three or more numbers come before its last label and
+  nothing else does. A number is a label that starts with `0x`, or has digits and no letters. So
+  `10.0.0.x` and `1.2.3.com` are refused, while `163.com` and `3com` are names.
+- A name may have underscores, and needs a letter. A label can't start or end with a hyphen.

@@ -6,6 +6,7 @@ pub module
 must not panic
 
 import ./src/address
+import ./src/host_name
 import ./src/network
 import ./src/problem
 import ./src/range
@@ -14,6 +15,7 @@ pub type BitCount = address.BitCount
 
 pub type Address = address.Address
 pub type Family = address.Family
+pub type HostName = host_name.HostName
 pub type Interface = network.Interface
 pub type Network = network.Network
 pub type Problem = problem.Problem

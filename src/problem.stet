@@ -12,6 +12,9 @@ pub table Problem   | message: Str {
   host_bits_set     | "the address has bits set after its prefix, so it may mean one machine or all"
   bad_range         | "a range is two whole addresses with a hyphen between them"
   reversed_range    | "a range's first address can't be after its last"
+  bad_host_name     | "a host name is ASCII letters, digits, - and _, in labels with dots between them"
+  long_host_name    | "a host name has at most 253 characters, and at most 63 in a label"
+  numeric_host_name | "a host name can't look like a numeric address"
 }
 
 pub Problem is Shown {
