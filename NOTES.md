@@ -28,3 +28,5 @@ SPEC.md doesn't settle these. Each says what the package does today.
   nothing else does. A number is a label that starts with `0x`, or has digits and no letters. So
   `10.0.0.x` and `1.2.3.com` are refused, while `163.com` and `3com` are names.
 - A name may have underscores, and needs a letter. A label can't start or end with a hyphen.
+- Port 0 is accepted. A service name such as `http`, a range of ports and `:80` with no host aren't.
+- Ports and prefix lengths can't have leading zeros either. IPv6 groups can.

@@ -15,6 +15,10 @@ pub table Problem   | message: Str {
   bad_host_name     | "a host name is ASCII letters, digits, - and _, in labels with dots between them"
   long_host_name    | "a host name has at most 253 characters, and at most 63 in a label"
   numeric_host_name | "a host name can't look like a numeric address"
+  bad_brackets      | "brackets go around a whole IPv6 address, and nothing else"
+  missing_brackets  | "an IPv6 address needs brackets to keep it apart from a port"
+  missing_port      | "an endpoint needs a colon and a port"
+  bad_port          | "a port is a number from 0 to 65535"
 }
 
 pub Problem is Shown {
