@@ -30,3 +30,8 @@ SPEC.md doesn't settle these. Each says what the package does today.
 - A name may have underscores, and needs a letter. A label can't start or end with a hyphen.
 - Port 0 is accepted. A service name such as `http`, a range of ports and `:80` with no host aren't.
 - Ports and prefix lengths can't have leading zeros either. IPv6 groups can.
+- Whitespace is never trimmed or skipped, so `10.0.0.0 255.0.0.0` and `10.0.0.1 - 10.0.0.9` are
+  refused.
+- An inverted mask such as `0.0.0.255` counts as a mask with a gap. IPv6 networks take masks too.
+- A range has two whole addresses, in order. `10.0.0.1-9` and `10.0.0.*` are refused.
+- Only a mapped address, in `::ffff:0:0/96`, is printed with a dotted ending.

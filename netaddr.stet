@@ -24,5 +24,57 @@ pub type Network = network.Network
 pub type Problem = problem.Problem
 pub type Range = range.Range
 
+// What a text turned out to be.
+pub type Notation =
+  | address(Address)
+  | network(Network)
+  | range(Range)
+  | name(HostName)
+  | endpoint(Endpoint)
+
+// Works out which form the text uses, and reads it. If only one form will do, call that type's own
+// `parse`, such as `Network.parse`.
+pub fn parse(text: Str) -> Notation fails Problem {
+  claim terminates
+  claim if succeeds and result is :name(name) { HostName.parse(text) == name }
+
+  // The punctuation alone picks the form, so a text that's wrong for it is never tried as another.
+  if text.has('/') { return :network(Network.parse(text)) }
+  if has_port(text) { return :endpoint(Endpoint.parse(text)) }
+  if is_range(text) { return :range(Range.parse(text)) }
+  match Host.parse(text) {
+    :address(found) => :address(found)
+    :name(found) => :name(found)
+  }
+}
+
+// An IPv6 address has at least two colons.
+fn has_port(text: Str) -> Bool {
+  if text.starts_with("[") { text.contains("]:") } else { text.count(":") == 1 }
+}
+
+// Names have hyphens too.
+fn is_range(text: Str) -> Bool {
+  text.has('-') and (text.has(':') or host_name.looks_numeric(text))
+}
+
+pub Notation is Shown, FromText {
+  misfit = "must be an IP address, a network, a range, a host name or a host and a port"
+
+  fn text(self) -> Text {
+    match self {
+      :address(value) => value.text()
+      :network(value) => value.text()
+      :range(value) => value.text()
+      :name(value) => value.text()
+      :endpoint(value) => value.text()
+    }
+  }
+
+  fn read(text: Str) -> Notation? {
+    parse(text) catch _ { none }
+  }
+}
+
 // Reads a port by itself, such as 8080.
 pub fn parse_port(text: Str) -> u16 fails Problem { endpoint.read_port(text) }

@@ -1,0 +1,83 @@
+import json { Json }
+
+test "each form is told apart" {
+  expect parse(each("192.0.2.1", "2001:db8::1", "[::1]", "::1:80", "::ffff:1.2.3.4")) is :address(_)
+  expect parse(each("10.0.0.0/8", "10.0.0.0/255.0.0.0", "2001:db8::/32")) is :network(_)
+  expect parse(each("10.0.0.1-10.0.0.9", "a::-b::", "::1.2.3.4-::1.2.3.5")) is :range(_)
+  expect parse(each("localhost", "a-b", "dead.beef", "10-0-0-1.example.com")) is :name(_)
+  expect parse(each("my-db:5432", "10.0.0.1:80", "[::1]:80")) is :endpoint(_)
+}
+
+test "a refusal says what's wrong with the form that was meant" {
+  expect parse("10.0.0.256") fails :bad_ipv4
+  expect parse("1::2::3") fails :bad_ipv6
+  expect parse("10.0.0.1/8") fails :host_bits_set
+  expect parse("10.0.0.0/255.0.255.0") fails :mask_with_gap
+  expect parse("10.0.0.1-9") fails :bad_range
+  expect parse("example.com:99999") fails :bad_port
+  expect parse("[::1") fails :bad_brackets
+  expect parse(each("", "exa mple.com")) fails :bad_host_name
+  expect "{Problem.bad_port}" == "a port is a number from 0 to 65535"
+}
+
+// Each has a _ where a dotted address goes.
+const places = [
+  "_", "_:80", "_/32", "0.0.0.0/_", "_-255.0.0.0", "0.0.0.0-_", "::_", "[::_]:80", "::_/128",
+]
+
+test "a leading zero is refused wherever a dotted address can be" {
+  place = each(places)
+  expect parse(place.replace("_", "192.0.0.0")) succeeds
+  expect parse(
+    place.replace("_", each("0192.0.0.0", "192.00.0.0", "192.0.0.00"))
+  ) fails :leading_zero
+}
+
+test "the loose spellings that inet_aton takes are refused everywhere" {
+  spelling = each("192.0", "192.0.0", "3221225472", "0xc0000000", "0xc0.0.0.0", "192.0.0.0 x")
+  expect parse(each(places).replace("_", spelling)) fails _
+}
+
+const pieces = [
+  "0", "1", "01", "a", "F", "0x", ".", ":", "::", "-", "/", "[", "]", "1.2.3.4", "0.0.0.0",
+]
+
+// Also checks that parse and the type's own parser agree.
+fn reads_back_if_accepted(text: Str) -> Bool {
+  value = parse(text) catch _ { return true }
+  parse(value.text()) == value and match value {
+    :address(found) => Host.parse(text) == :address(found)
+    :network(found) => Network.parse(text) == found
+    :range(found) => Range.parse(text) == found
+    :name(found) => HostName.parse(text) == found
+    :endpoint(found) => Endpoint.parse(text) == found
+  }
+}
+
+test "whatever is accepted prints a text that reads back" {
+  for a in pieces {
+    for b in pieces {
+      for c in pieces {
+        for d in pieces { expect reads_back_if_accepted("{a}{b}{c}{d}") }
+      }
+    }
+  }
+}
+
+test "any text is refused or reads back" (text: Text) { expect reads_back_if_accepted(text) }
+
+test "a port by itself" {
+  expect parse_port("8080") == 8080
+  expect parse_port("65536") fails :bad_port
+}
+
+data Settings is Json { listen: Endpoint, allow: List<Notation>, office: Network }
+
+test "a configuration file's fields are read as strictly, and written canonically" {
+  settings =
+    json.decode<Settings>(`{"listen":"[0::0]:80","allow":["A.com"],"office":"10.0.0.0/255.0.0.0"}`)
+  expect json.encode(settings) == `{"listen":"[::]:80","allow":["a.com"],"office":"10.0.0.0/8"}`
+  expect json.decode<Settings>(
+    `{"listen":"[::]:80","allow":["010.0.0.1"],"office":"10.0.0.0/8"}`
+  ) fails _
+}
