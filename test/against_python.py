@@ -1,0 +1,122 @@
+#!/usr/bin/env python3
+"""Compares the built demo with Python's ipaddress and with C's inet_aton."""
+import ipaddress
+import random
+import re
+import socket
+import subprocess
+import tempfile
+
+rng = random.Random(1)
+
+
+def random_address(bits):
+    """Favors runs of zeros and ones, since the edge cases are there."""
+    number = 0
+    for _ in range(bits // 16):
+        number = number << 16 | rng.choice([0, 0, 0xFFFF, rng.getrandbits(rng.randint(1, 16))])
+    return ipaddress.IPv4Address(number) if bits == 32 else ipaddress.IPv6Address(number)
+
+
+def spell(address):
+    if address.version == 4:
+        return str(address)
+    dotted = f"{address.exploded[:30]}{ipaddress.IPv4Address(int(address) & 0xFFFFFFFF)}"
+    return rng.choice([str(address), str(address).upper(), address.exploded, dotted])
+
+
+def random_entry():
+    bits = rng.choice([32, 128])
+    a, b = sorted([random_address(bits), random_address(bits)])
+    network = ipaddress.ip_network((a, rng.randint(0, bits)), strict=False)
+    start = spell(network.network_address)
+    entry = rng.choice([
+        spell(a),
+        f"{start}/{network.prefixlen}",
+        f"{start}/{spell(network.netmask)}",
+        f"{spell(a)}-{spell(b)}",
+    ])
+    for _ in range(rng.choice([0, 1, 1, 2])):
+        at = rng.randint(0, len(entry))
+        entry = entry[:at] + rng.choice(["", *"0019afx.:-/ +"]) + entry[at + rng.randint(0, 2):]
+    return entry
+
+
+def show(address):
+    # Python only began to print mapped addresses with dots in 3.13.
+    mapped = getattr(address, "ipv4_mapped", None)
+    return str(address) if mapped is None else f"::ffff:{mapped}"
+
+
+def show_network(network):
+    return f"{show(network.network_address)}/{network.prefixlen}"
+
+
+def prefix_length(text, start):
+    """Python takes /08 and inverted masks, but no IPv6 masks, so this part is written out."""
+    if re.fullmatch("0|[1-9][0-9]*", text):
+        return int(text)
+    bits = f"{int(type(start)(text)):0{start.max_prefixlen}b}"
+    if "01" in bits:
+        raise ValueError("the mask has a gap")
+    return bits.count("1")
+
+
+def expected(entry):
+    """Returns the demo's line for an address, a network or a range, and otherwise None."""
+    try:
+        if "/" in entry:
+            before, after = entry.split("/")
+            start = ipaddress.ip_address(before)
+            network = ipaddress.ip_network((start, prefix_length(after, start)))
+            return f"network {show_network(network)}, up to {show(network.broadcast_address)}"
+        if "-" in entry:
+            first, last = map(ipaddress.ip_address, entry.split("-"))
+            prefixes = map(show_network, ipaddress.summarize_address_range(first, last))
+            return f"range {show(first)}-{show(last)} = {' '.join(prefixes)}"
+        return f"address {show(ipaddress.ip_address(entry))}"
+    except (ValueError, TypeError):
+        return None
+
+
+def c_reads_as_address(name):
+    try:
+        socket.inet_aton(name)
+        return True
+    except OSError:
+        return False
+
+
+def describe(demo, entries):
+    text = "".join(f"{entry}\n" for entry in entries)
+    done = subprocess.run([demo], input=text, capture_output=True, text=True, check=True, timeout=60)
+    lines = done.stdout.splitlines()
+    assert len(lines) == len(entries)
+    return lines
+
+
+def check_random_entries(demo):
+    entries = [random_entry() for _ in range(60_000)]
+    for entry, line in zip(entries, describe(demo, entries)):
+        if (wanted := expected(entry)) is not None:
+            assert line == wanted, (entry, line, wanted)
+        elif line.startswith("name "):
+            assert not c_reads_as_address(line.removeprefix("name ")), (entry, line)
+        elif line.startswith("endpoint "):
+            assert entry.count(":") == 1, (entry, line)
+        else:
+            assert line.startswith("refused: "), (entry, line)
+
+
+def check_huge_entries(demo):
+    units = ["1", "0", "a", "1.", "a.", "1:", ":", "-", "/", "[", "]:", "1-"]
+    entries = [start + unit * 2_000_000 for start in ["", "::", "::/", "a:"] for unit in units]
+    for entry, line in zip(entries, describe(demo, entries)):
+        assert line.startswith("refused: "), (entry[:20], line[:80])
+
+
+with tempfile.TemporaryDirectory() as folder:
+    demo = f"{folder}/demo"
+    subprocess.run(["stet", "build", "demo/main.stet", "-o", demo], check=True)
+    check_random_entries(demo)
+    check_huge_entries(demo)
