@@ -1,4 +1,6 @@
 // The text of an IPv6 address, which is read as RFC 4291 says and printed as RFC 5952 says.
+part proofs/ipv6
+
 import u128 { U128 }
 import ./ipv4
 import ./problem { Problem }
@@ -8,29 +10,127 @@ type Side { groups: [u16; 8] = [0; 8], count: GroupCount = 0 }
 type GroupCount = Int where 0 <= it <= 8
 
 pub fn read(text: [u8]) -> U128 fails Problem {
+  claim every number: U128 {
+    if text == canonical(number) { succeeds and result == number }
+  }
+
+  prove every number: U128 {
+    if text == canonical(number) {
+      not text.has('%') and is_cut_of(number, text.cut_bytes("::").0, text.cut_bytes("::").1)
+    }
+  } by {
+    if text == canonical(number) { canonical_cuts(number, text) }
+  }
+
   if text.has('%') { fail :zone }
   (before_gap, after_gap) = text.cut_bytes("::")
-  head = read_side(before_gap, is_last: after_gap is none)
-  var groups = copy head.groups
-  if after_gap is some(rest) {
-    tail = read_side(rest, is_last: true)
-
-    // The double colon stands for at least one group.
-    if head.count + tail.count > 7 { fail :bad_ipv6 }
-    for i in 0..tail.count { groups[8 - tail.count + i] = tail.groups[i] }
-  } else if head.count < 8 {
-    fail :bad_ipv6
+  groups = read_groups(before_gap, after_gap)
+  prove every number: U128 {
+    if groups == to_groups(number) { from_groups(groups) == number }
+  } by {
+    groups_rejoin(number)
   }
 
   from_groups(groups)
 }
 
+// Takes the text on each side of the double colon, if there is one.
+fn read_groups(before_gap: [u8], after_gap: [u8]?) -> [u16; 8] fails Problem {
+  claim every number: U128 {
+    if is_cut_of(number, before_gap, after_gap) { succeeds and result == to_groups(number) }
+  }
+
+  head = read_side(before_gap, is_last: after_gap is none)
+  if after_gap is some(rest) { return expand(head, read_side(rest, is_last: true)) }
+  if head.count < 8 { fail :bad_ipv6 }
+  head.groups
+}
+
+// Puts zeros between the two sides. The double colon has to stand for at least one group.
+fn expand(head: Side, tail: Side) -> [u16; 8] fails Problem {
+  claim succeeds == (head.count + tail.count < 8)
+  claim if succeeds {
+    every i in 0..8 {
+      result[i]
+        == if i < head.count {
+          head.groups[i]
+        } else if i < 8 - tail.count {
+          0
+        } else {
+          tail.groups[i - (8 - tail.count)]
+        }
+    }
+  }
+
+  if head.count + tail.count >= 8 { fail :bad_ipv6 }
+  var groups: [u16; 8] = [0; 8]
+  for i in 0..head.count { groups[i] = head.groups[i] }
+  for i in 0..tail.count { groups[8 - tail.count + i] = tail.groups[i] }
+  groups
+}
+
 // Only the last side may end in an IPv4 address, which counts as two groups.
 fn read_side(text: [u8], is_last: Bool) -> Side fails Problem {
+  claim every groups: List<u16> {
+    if groups.size <= 8 and text == joined(groups) {
+      succeeds and result.groups[..result.count] == groups
+    }
+  }
+
+  claim every ending: u32 {
+    if is_last and text == "ffff:" + ipv4.dotted(ending) {
+      succeeds
+        and result.count == 3
+        and result.groups[0] == 0xffff
+        and result.groups[1] == ending / 0x1_0000
+        and result.groups[2] == ending % 0x1_0000
+    }
+  }
+
   var side = Side {}
   if text.is_empty() { return side }
   var rest = text
   loop {
+    invariant every groups: List<u16> {
+      if groups.size <= 8 and text == joined(groups) {
+        side.count < groups.size
+          and side.groups[..side.count] == groups[..side.count]
+          and rest == joined(groups[side.count..])
+      }
+    }
+
+    invariant every ending: u32 {
+      if is_last and text == "ffff:" + ipv4.dotted(ending) {
+        (side.count == 0 and rest == text)
+          or (side.count == 1 and side.groups[0] == 0xffff and rest == ipv4.dotted(ending))
+      }
+    }
+
+    prove every groups: List<u16> {
+      if side.count < groups.size and rest == joined(groups[side.count..]) {
+        rest.cut(':').0 == hex(groups[side.count])
+          and not rest.cut(':').0.has('.')
+          and if side.count + 1 < groups.size {
+            rest.cut(':').1 == some(joined(groups[side.count + 1..]))
+          } else {
+            rest.cut(':').1 is none
+          }
+      }
+    } by {
+      if side.count < groups.size { joined_cuts(groups[side.count..]) }
+    }
+
+    prove every ending: u32 {
+      (if rest == ipv4.dotted(ending) {
+        rest.cut(':').0 == rest and rest.cut(':').1 is none and rest.has('.')
+      })
+        and if rest == "ffff:" + ipv4.dotted(ending) {
+          rest.cut(':').0 == hex(0xffff) and rest.cut(':').1 == some(ipv4.dotted(ending))
+        }
+    } by {
+      mapped_cuts(ending)
+    }
+
     (field, after) = rest.cut(':')
     if is_last and after is none and field.has('.') {
       ending = ipv4.read(field)
@@ -52,10 +152,21 @@ fn Side.push(edit self, group: u16) fails Problem {
 
 // Leading zeros are fine here, since every program reads a group as hexadecimal.
 fn read_group(field: [u8]) -> u16 fails Problem {
+  claim every group: u16 {
+    if field == hex(group) { succeeds and result == group }
+  } by {
+    hex_reads_back(group)
+  }
+
   if not 1 <= field.size <= 4 { fail :bad_ipv6 }
-  var group = 0
-  for c in field { group = group * 16 + (c.to_digit(16) else fail :bad_ipv6) }
-  u16(group)
+  var value = 0
+  for i, c in field {
+    invariant value == value_of_digits(field[..i], 16)
+
+    value = value * 16 + (c.to_digit(16) else fail :bad_ipv6)
+  }
+
+  u16(value)
 }
 
 // Returns the IPv4 address in the last 32 bits, if the number is in ::ffff:0:0/96.
@@ -64,6 +175,8 @@ pub fn mapped_ipv4(number: U128) -> u32? {
 }
 
 pub fn text(number: U128) -> Text {
+  claim result == canonical(number)
+
   if mapped_ipv4(number) is some(ending) { return "::ffff:{ipv4.text(ending)}" }
   groups = to_groups(number)
   (start, end) = longest_zero_run(groups)
@@ -98,13 +211,21 @@ fn longest_zero_run(groups: [u16; 8]) -> (GroupCount, GroupCount) {
 }
 
 fn write_groups(edit out: Text, groups: [u16]) {
+  claim out == old out + joined(groups)
+
   for i, group in groups {
+    invariant out == old out + joined(groups[..i])
+
+    proof joined_grows(groups[..i], group)
+    prove groups[..i + 1] == groups[..i] + [group]
     if i > 0 { out.push(':') }
     write_group(edit out, group)
   }
 }
 
 fn write_group(edit out: Text, group: u16) {
+  claim out == old out + hex(group)
+
   if group >= 0x1000 { out.push(hex_digit(group / 0x1000)) }
   if group >= 0x100 { out.push(hex_digit(group / 0x100 % 16)) }
   if group >= 0x10 { out.push(hex_digit(group / 0x10 % 16)) }
