@@ -36,7 +36,17 @@ pub type Notation =
 // `parse`, such as `Network.parse`.
 pub fn parse(text: Str) -> Notation fails Problem {
   claim terminates
-  claim if succeeds and result is :name(name) { HostName.parse(text) == name }
+
+  // Whatever the form, it's read as strictly as its own type reads it.
+  claim if succeeds {
+    match result {
+      :address(found) => Host.parse(text) == :address(found)
+      :network(found) => Network.parse(text) == found
+      :range(found) => Range.parse(text) == found
+      :name(found) => HostName.parse(text) == found
+      :endpoint(found) => Endpoint.parse(text) == found
+    }
+  }
 
   // The punctuation alone picks the form, so a text that's wrong for it is never tried as another.
   if text.has('/') { return :network(Network.parse(text)) }

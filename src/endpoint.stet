@@ -45,6 +45,8 @@ pub data Endpoint { host: Host, port: u16 }
 // The text may leave out the port only if there's a `default_port`. An IPv6 address always needs
 // its brackets, since ::1:80 could be a whole address, or ::1 and a port.
 pub fn Endpoint.parse(text: Str, default_port: u16? = none) -> Endpoint fails Problem {
+  claim if succeeds and result.host is :name(name) { HostName.parse(text.cut(':').0) == name }
+
   (host_text, port_text) = split_off_port(text)
   host = Host.parse(host_text)
   port = if port_text is some(written) {

@@ -35,6 +35,10 @@ internal fn Network.starting_at(first: Address, host_bit_count: BitCount) -> Net
 
 // Reads 10.0.0.0/8 or 10.0.0.0/255.0.0.0. It refuses 10.0.0.1/8, which `Interface.parse` reads.
 pub fn Network.parse(text: Str) -> Network fails Problem {
+  claim if succeeds {
+    Interface.parse(text) == Interface { address: result.first, network: result }
+  }
+
   Interface { address, network } = Interface.parse(text)
   if address != network.first { fail :host_bits_set }
   network
@@ -82,6 +86,8 @@ pub type Interface { pub readonly address: Address, pub readonly network: Networ
 Interface is Equal
 
 pub fn Interface.parse(text: Str) -> Interface fails Problem {
+  claim if succeeds { Address.parse(text.cut('/').0) == result.address }
+
   // What follows the slash is the prefix length in plain decimal, or else exactly its mask.
   claim if succeeds {
     text.cut('/').1 is some(prefix)

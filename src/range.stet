@@ -22,6 +22,11 @@ pub fn Range.new(first: Address, last: Address) -> Range fails Problem {
 // Both ends are written in full, since in 10.0.0.1-9 the 9 could be a last byte, a count or
 // 0.0.0.9.
 pub fn Range.parse(text: Str) -> Range fails Problem {
+  claim if succeeds { Address.parse(text.cut('-').0) == result.first }
+  claim if succeeds {
+    text.cut('-').1 is some(end) and Address.parse(end) == result.last
+  }
+
   (before, after) = text.cut('-')
   first = Address.parse(before)
   end = after else fail :bad_range
