@@ -7,8 +7,6 @@ pub fn read(text: [u8], limit: u16, otherwise: Problem) -> u16 fails Problem {
   claim if succeeds { result <= limit and text == decimal(result) } by { one_decimal(text) }
   claim every n: u16 {
     if n <= limit and text == decimal(n) { succeeds and result == n }
-  } by {
-    number_reads_back(n, 0)
   }
 
   number = text.parse_digits(10) else fail otherwise

@@ -27,8 +27,6 @@ pub fn read(text: [u8]) -> U128 fails Problem {
   groups = read_groups(before_gap, after_gap)
   prove every number: U128 {
     if groups == to_groups(number) { from_groups(groups) == number }
-  } by {
-    groups_rejoin(number)
   }
 
   from_groups(groups)
@@ -116,8 +114,6 @@ fn read_side(text: [u8], is_last: Bool) -> Side fails Problem {
             rest.cut(':').1 is none
           }
       }
-    } by {
-      if side.count < groups.size { joined_cuts(groups[side.count..]) }
     }
 
     prove every ending: u32 {
@@ -127,8 +123,6 @@ fn read_side(text: [u8], is_last: Bool) -> Side fails Problem {
         and if rest == "ffff:" + ipv4.dotted(ending) {
           rest.cut(':').0 == hex(0xffff) and rest.cut(':').1 == some(ipv4.dotted(ending))
         }
-    } by {
-      mapped_cuts(ending)
     }
 
     (field, after) = rest.cut(':')
@@ -214,10 +208,7 @@ fn write_groups(edit out: Text, groups: [u16]) {
   claim out == old out + joined(groups)
 
   for i, group in groups {
-    invariant out == old out + joined(groups[..i])
-
     proof joined_grows(groups[..i], group)
-    prove groups[..i + 1] == groups[..i] + [group]
     if i > 0 { out.push(':') }
     write_group(edit out, group)
   }

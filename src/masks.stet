@@ -79,11 +79,6 @@ pub proof fn trailing_zeros_align(number: U128, count: BitCount) {
   claim number.bit_and(low_bits(count)) == u128.zero
 }
 
-pub proof fn low_bits_grow(fewer: BitCount, more: BitCount) {
-  require fewer <= more
-  claim low_bits(fewer) <= low_bits(more)
-}
-
 pub proof fn width_bounds(number: U128, width: BitCount) {
   require width == number.bit_width()
   claim width == 0 or low_bits(width - 1) < number by { cases width }

@@ -79,7 +79,6 @@ fn Range.leading_network(self) -> Network {
   fitting = if room == masks.low_bits(width) { width } else { width - 1 }
   host_bit_count = min(@first.number.trailing_zeros(), fitting)
   proof masks.trailing_zeros_align(@first.number, host_bit_count)
-  proof masks.low_bits_grow(host_bit_count, fitting)
   proof masks.width_bounds(room, width)
   Network.starting_at(@first, host_bit_count)
 }

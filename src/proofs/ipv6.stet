@@ -30,44 +30,13 @@ spec fn hex(group: u16) -> [u8] {
     + [hex_digit(group % 16)]
 }
 
-proof fn hex_reads_back(group: u16) {
-  claim value_of_digits(hex(group), 16) == group by { unfold value_of_digits 5 }
-}
+proof fn hex_reads_back(group: u16) { claim value_of_digits(hex(group), 16) == group }
 
 proof fn joined_grows(groups: [u16], next: u16) {
   claim joined(groups + [next])
     == if groups.size == 0 { hex(next) } else { joined(groups) + ":" + hex(next) }
 
   if groups.size > 0 { joined_grows(groups[1..], next) }
-}
-
-proof fn joined_cuts(groups: [u16]) {
-  require groups.size > 0
-
-  claim joined(groups).cut(':').0 == hex(groups[0]) and not hex(groups[0]).has('.')
-  claim if groups.size > 1 {
-    joined(groups).cut(':').1 == some(joined(groups[1..]))
-  } else {
-    joined(groups).cut(':').1 is none
-  }
-
-  cut_join(hex(groups[0]), ':', joined(groups[1..]))
-}
-
-proof fn dotted_characters(ending: u32) {
-  claim every c in ipv4.dotted(ending) { c is '0'..='9' | '.' }
-  claim ipv4.dotted(ending).has('.')
-}
-
-proof fn mapped_cuts(ending: u32) {
-  spec dotted = ipv4.dotted(ending)
-  claim dotted.cut(':').0 == dotted and dotted.cut(':').1 is none and dotted.has('.')
-  claim ("ffff:" + dotted).cut(':').0 == hex(0xffff)
-    and ("ffff:" + dotted).cut(':').1 == some(dotted)
-
-  dotted_characters(ending)
-  cut_join(dotted, ':', [])
-  cut_join("ffff", ':', dotted)
 }
 
 // Whether these are the parts of the number's canonical text before and after its double colon.
@@ -105,16 +74,6 @@ proof fn cuts_at_gap(text: [u8], before: [u8], after: [u8]) {
   claim text.cut_bytes("::").0 == before and text.cut_bytes("::").1 == some(after)
 
   prove appears_at(text, "::", before.size)
-  prove every i in 0..before.size { not appears_at(text, "::", i) }
-  prove text.find_bytes("::") == some(before.size)
-}
-
-proof fn has_no_gap(text: [u8]) {
-  require has_lone_colons(text)
-
-  claim text.cut_bytes("::").0 == text and text.cut_bytes("::").1 is none
-
-  prove text.find_bytes("::") is none
 }
 
 proof fn canonical_cuts(number: U128, text: [u8]) {
@@ -125,16 +84,12 @@ proof fn canonical_cuts(number: U128, text: [u8]) {
   groups = to_groups(number)
   (start, end) = longest_zero_run(groups)
   if mapped_ipv4(number) is some(ending) {
-    dotted_characters(ending)
     cuts_at_gap(text, [], "ffff:" + ipv4.dotted(ending))
   } else if end - start < 2 {
     joined_shape(groups)
-    has_no_gap(text)
   } else {
     joined_shape(groups[..start])
     joined_shape(groups[end..])
     cuts_at_gap(text, joined(groups[..start]), joined(groups[end..]))
   }
 }
-
-proof fn groups_rejoin(number: U128) { claim from_groups(to_groups(number)) == number }
