@@ -87,4 +87,8 @@ pub Notation is Shown, FromText {
 }
 
 // Reads a port by itself, such as 8080.
-pub fn parse_port(text: Str) -> u16 fails Problem { endpoint.read_port(text) }
+pub fn parse_port(text: Str) -> u16 fails Problem {
+  claim if succeeds { text == decimal(result) }
+
+  endpoint.read_port(text)
+}

@@ -24,6 +24,8 @@ pub fn Address.v6(number: U128) -> Address { Address { is_v6: true, number } }
 // Reads an address and nothing else, so there are no brackets, prefix length or port.
 pub fn Address.parse(text: Str) -> Address fails Problem {
   claim if succeeds and result.family() == :v4 { text == result.text() }
+  claim if succeeds { (result.family() == :v6) == text.has(':') }
+  claim if succeeds and not text.has(':') { text == ipv4.dotted(u32(result.number.low)) }
 
   if text.has(':') { Address.v6(ipv6.read(text)) } else { Address.v4(ipv4.read(text)) }
 }

@@ -46,6 +46,10 @@ pub data Endpoint { host: Host, port: u16 }
 // its brackets, since ::1:80 could be a whole address, or ::1 and a port.
 pub fn Endpoint.parse(text: Str, default_port: u16? = none) -> Endpoint fails Problem {
   claim if succeeds and result.host is :name(name) { HostName.parse(text.cut(':').0) == name }
+  claim if succeeds {
+    text.ends_with(":" + decimal(result.port))
+      or ((text.ends_with("]") or not text.has(':')) and default_port == result.port)
+  }
 
   (host_text, port_text) = split_off_port(text)
   host = Host.parse(host_text)

@@ -10,6 +10,8 @@ pub type HostName { name: Text }
 HostName is Ordered
 
 pub fn HostName.parse(text: Str) -> HostName fails Problem {
+  claim if succeeds { result.text() == text.trim_suffix(".").lower_ascii() }
+
   // No name is just digits and punctuation, or has the marks of another form, such as : / or %.
   claim if succeeds {
     any c in text.bytes { c is 'a'..='z' | 'A'..='Z' }

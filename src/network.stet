@@ -93,6 +93,7 @@ pub fn Interface.parse(text: Str) -> Interface fails Problem {
     text.cut('/').1 is some(prefix)
       and (prefix == decimal(result.network.prefix_length)
         or (Address.parse(prefix) returns mask
+          and mask.family() == result.address.family()
           and masks.spells(mask, result.network.prefix_length)))
   }
 
