@@ -25,6 +25,8 @@ pub fn read(text: [u8]) -> U128 fails Problem {
   if text.has('%') { fail :zone }
   (before_gap, after_gap) = text.cut_bytes("::")
   groups = read_groups(before_gap, after_gap)
+
+  // Joining the groups undoes splitting them.
   prove every number: U128 {
     if groups == to_groups(number) { from_groups(groups) == number }
   }

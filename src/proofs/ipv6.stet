@@ -84,6 +84,7 @@ proof fn canonical_cuts(number: U128, text: [u8]) {
   groups = to_groups(number)
   (start, end) = longest_zero_run(groups)
   if mapped_ipv4(number) is some(ending) {
+    // A mapped address has its double colon at the very start.
     cuts_at_gap(text, [], "ffff:" + ipv4.dotted(ending))
   } else if end - start < 2 {
     joined_shape(groups)
