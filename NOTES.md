@@ -23,10 +23,12 @@ SPEC.md doesn't settle these. Each says what the package does today.
 6. No text, however long or strange, crashes or hangs the program that parses it.
 
 ## Other rules
-- A text is numeric, and so never a name, if its last label is a number, if it has a dot and its
-  last label starts with a digit, or if three or more numbers come before its last label and
-  nothing else does. A number is a label that starts with `0x`, or has digits and no letters. So
-  `10.0.0.x` and `1.2.3.com` are refused, while `163.com` and `3com` are names.
+- A label is a number if it starts with `0x`, or has digits and no letters. These are numeric, and
+  so never names, while `163.com`, `3com` and `10.0.0.1.example.com` are names:
+  - a text whose last label is a number, as in `127.1`
+  - one with a dot, whose last label starts with a digit, as in `10.0.0.1a`
+  - one that starts with a number and ends in a label of one letter, as in `192.168.x.x`
+  - three or more numbers and then one other label, as in `10.0.0.xx`, and also `1.2.3.com`
 - A name may have underscores, and needs a letter. A label can't start or end with a hyphen.
 - Port 0 is accepted. A service name such as `http`, a range of ports and `:80` with no host aren't.
 - Ports and prefix lengths can't have leading zeros either. IPv6 groups can.

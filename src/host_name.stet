@@ -52,7 +52,10 @@ pub fn looks_numeric(text: Str) -> Bool {
   // No top-level domain starts with a digit, so this catches 10.1, 0x7f.0x1 and 10.0.0.1a.
   if is_numeric(last) or (last.get(0) is some(c) and c.is_digit()) { return true }
 
-  // This catches 10.0.0.x, and leaves 163.com and 10.0.0.1.example.com alone.
+  // Nor is one a single letter, so this catches 192.168.x.x.
+  if last.size == 1 and is_numeric(front.cut('.').0) { return true }
+
+  // This catches 10.0.0.xx, and leaves 163.com and 10.0.0.1.example.com alone.
   front.count(".") >= 2 and front.split('.').all(label => is_numeric(label))
 }
 

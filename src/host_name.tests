@@ -7,6 +7,7 @@ test "real names may have digits, hyphens and underscores" {
   name = each(
     "localhost",
     "3com",
+    "a.b",
     "3f4e5a6b7c8d",
     "163.com",
     "1.163.com",
@@ -36,6 +37,9 @@ test "an address is never a name, however it's mangled" {
     "1O.0.0.1",
     "10.0.0.1a",
     "10.0.0.x",
+    "10.0.0.xx",
+    "192.168.x.x",
+    "10.x",
     "0xa.0.0.l",
     "10.0.0.1_0",
     "10.0.0.1-9",
