@@ -21,8 +21,21 @@ pub fn Address.v4(number: u32) -> Address { Address { is_v6: false, number: U128
 
 pub fn Address.v6(number: U128) -> Address { Address { is_v6: true, number } }
 
+// Whether the text is one of the ways to write this address. Each type has such a method, and
+// claims that its `parse` accepts just those texts, and that its `text` is one of them.
+pub spec fn Address.is_written_as(self, text: [u8]) -> Bool {
+  if @is_v6 { ipv6.spells(text, @number) } else { text == ipv4.dotted(u32(@number.low)) }
+}
+
 // Reads an address and nothing else, so there are no brackets, prefix length or port.
 pub fn Address.parse(text: Str) -> Address fails Problem {
+  claim if succeeds { result.is_written_as(text) }
+  claim every address: Address {
+    if address.is_written_as(text) { succeeds and result == address }
+  } by {
+    if address.is_written_as(text) { address_shape(address, text) }
+  }
+
   claim if succeeds and result.family() == :v4 { text == result.text() }
   claim if succeeds { (result.family() == :v6) == text.has(':') }
   claim if succeeds and not text.has(':') { text == ipv4.dotted(u32(result.number.low)) }
@@ -70,6 +83,22 @@ pub Address is Shown, FromText {
   }
 
   fn text(self) -> Text {
+    claim @is_written_as(result)
+
     if @is_v6 { ipv6.text(@number) } else { ipv4.text(u32(@number.low)) }
   }
+}
+
+// An address has none of the marks that set the other forms apart, such as / - or brackets.
+pub proof fn address_shape(address: Address, text: [u8]) {
+  require address.is_written_as(text)
+
+  claim every c in text { digit_of(c) < 16 or c == ':' or c == '.' }
+  claim if address.family() == :v6 {
+    text.count_of(':') >= 2
+  } else {
+    text.has('.') and not text.has(':')
+  }
+
+  if address.is_v6 { ipv6.spelling_shape(text, address.number) }
 }

@@ -9,24 +9,67 @@ import ./problem { Problem }
 type Side { groups: [u16; 8] = [0; 8], count: GroupCount = 0 }
 type GroupCount = Int where 0 <= it <= 8
 
+// Whether the text is one of the ways to write the number. It lists all eight groups, or else it
+// has a double colon in place of one or more that are zero.
+pub spec fn spells(text: [u8], number: U128) -> Bool {
+  opaque
+  groups = to_groups(number)
+  gap = text.find_bytes("::") else return lists(text, groups, may_end_dotted: true)
+  surrounds_zeros(text[..gap], text[gap + 2..], groups)
+}
+
+// Whether the two texts list all the groups before and after some run of zeros.
+spec fn surrounds_zeros(before: [u8], after: [u8], groups: [u16; 8]) -> Bool {
+  any start in 0..8 {
+    any end in start + 1..=8 {
+      (every i in start..end { groups[i] == 0 })
+        and lists(before, groups[..start], may_end_dotted: false)
+        and lists(after, groups[end..], may_end_dotted: true)
+    }
+  }
+}
+
+// Whether the text is these groups, with a colon between each and the next. If `may_end_dotted`,
+// the last two may be written as an IPv4 address.
+spec fn lists(text: [u8], groups: [u16], may_end_dotted: Bool) -> Bool {
+  decreases groups.size
+
+  if groups.size == 0 { return text.size == 0 }
+  (field, after) = text.cut(':')
+  if after is some(rest) {
+    groups.size > 1 and is_hex_for(field, groups[0]) and lists(rest, groups[1..], may_end_dotted)
+  } else if groups.size == 2 {
+    may_end_dotted and text == ipv4.dotted(u32(groups[0] * 0x1_0000 + groups[1]))
+  } else {
+    groups.size == 1 and is_hex_for(text, groups[0])
+  }
+}
+
+// One to four hex digits, in either case.
+spec fn is_hex_for(field: [u8], group: u16) -> Bool {
+  1 <= field.size <= 4
+    and (every c in field { digit_of(c) < 16 })
+    and value_of_digits(field, 16) == group
+}
+
 pub fn read(text: [u8]) -> U128 fails Problem {
+  claim if succeeds { spells(text, result) }
   claim every number: U128 {
-    if text == canonical(number) { succeeds and result == number }
+    if spells(text, number) { succeeds and result == number }
   }
 
   prove every number: U128 {
-    if text == canonical(number) {
-      not text.has('%') and is_cut_of(number, text.cut_bytes("::").0, text.cut_bytes("::").1)
-    }
+    if spells(text, number) { not text.has('%') }
   } by {
-    if text == canonical(number) { canonical_cuts(number, text) }
+    if spells(text, number) { spelling_shape(text, number) }
   }
 
   if text.has('%') { fail :zone }
   (before_gap, after_gap) = text.cut_bytes("::")
   groups = read_groups(before_gap, after_gap)
 
-  // Joining the groups undoes splitting them.
+  // Joining the groups and splitting them undo each other.
+  prove to_groups(from_groups(groups)) == groups
   prove every number: U128 {
     if groups == to_groups(number) { from_groups(groups) == number }
   }
@@ -36,12 +79,21 @@ pub fn read(text: [u8]) -> U128 fails Problem {
 
 // Takes the text on each side of the double colon, if there is one.
 fn read_groups(before_gap: [u8], after_gap: [u8]?) -> [u16; 8] fails Problem {
-  claim every number: U128 {
-    if is_cut_of(number, before_gap, after_gap) { succeeds and result == to_groups(number) }
+  claim if succeeds { sides_spell(before_gap, after_gap, result) }
+  claim every groups: [u16; 8] {
+    if sides_spell(before_gap, after_gap, groups) { succeeds and result == groups }
   }
 
   head = read_side(before_gap, is_last: after_gap is none)
-  if after_gap is some(rest) { return expand(head, read_side(rest, is_last: true)) }
+  if after_gap is some(rest) {
+    tail = read_side(rest, is_last: true)
+    groups = expand(head, tail)
+    prove groups[..head.count] == head.groups[..head.count]
+    prove groups[8 - tail.count..] == tail.groups[..tail.count]
+    proof zeros_are_at(before_gap, rest, groups, head.count, 8 - tail.count)
+    return groups
+  }
+
   if head.count < 8 { fail :bad_ipv6 }
   head.groups
 }
@@ -71,19 +123,10 @@ fn expand(head: Side, tail: Side) -> [u16; 8] fails Problem {
 
 // Only the last side may end in an IPv4 address, which counts as two groups.
 fn read_side(text: [u8], is_last: Bool) -> Side fails Problem {
+  claim if succeeds { lists(text, result.groups[..result.count], is_last) }
   claim every groups: List<u16> {
-    if groups.size <= 8 and text == joined(groups) {
+    if groups.size <= 8 and lists(text, groups, is_last) {
       succeeds and result.groups[..result.count] == groups
-    }
-  }
-
-  claim every ending: u32 {
-    if is_last and text == "ffff:" + ipv4.dotted(ending) {
-      succeeds
-        and result.count == 3
-        and result.groups[0] == 0xffff
-        and result.groups[1] == ending / 0x1_0000
-        and result.groups[2] == ending % 0x1_0000
     }
   }
 
@@ -92,50 +135,37 @@ fn read_side(text: [u8], is_last: Bool) -> Side fails Problem {
   var rest = text
   loop {
     invariant every groups: List<u16> {
-      if groups.size <= 8 and text == joined(groups) {
+      if lists(text, groups, is_last) {
         side.count < groups.size
           and side.groups[..side.count] == groups[..side.count]
-          and rest == joined(groups[side.count..])
+          and lists(rest, groups[side.count..], is_last)
       }
     }
 
-    invariant every ending: u32 {
-      if is_last and text == "ffff:" + ipv4.dotted(ending) {
-        (side.count == 0 and rest == text)
-          or (side.count == 1 and side.groups[0] == 0xffff and rest == ipv4.dotted(ending))
-      }
-    }
+    invariant rest == text[text.size - rest.size..]
+    invariant lists_up_to(text, text.size - rest.size, side.groups[..side.count])
 
-    prove every groups: List<u16> {
-      if side.count < groups.size and rest == joined(groups[side.count..]) {
-        rest.cut(':').0 == hex(groups[side.count])
-          and not rest.cut(':').0.has('.')
-          and if side.count + 1 < groups.size {
-            rest.cut(':').1 == some(joined(groups[side.count + 1..]))
-          } else {
-            rest.cut(':').1 is none
-          }
-      }
-    }
-
-    prove every ending: u32 {
-      (if rest == ipv4.dotted(ending) {
-        rest.cut(':').0 == rest and rest.cut(':').1 is none and rest.has('.')
-      })
-        and if rest == "ffff:" + ipv4.dotted(ending) {
-          rest.cut(':').0 == hex(0xffff) and rest.cut(':').1 == some(ipv4.dotted(ending))
-        }
-    }
-
+    spec done = side.groups[..side.count]
     (field, after) = rest.cut(':')
     if is_last and after is none and field.has('.') {
       ending = ipv4.read(field)
       side.push(u16(ending / 0x1_0000))
       side.push(u16(ending % 0x1_0000))
+      prove lists(field, side.groups[done.size..side.count], is_last)
     } else {
       side.push(read_group(field))
+      prove lists(field, side.groups[done.size..side.count], is_last and after is none)
     }
 
+    prove side.groups[..side.count] == done + side.groups[done.size..side.count]
+    proof list_grows(
+      text,
+      text.size - rest.size,
+      done,
+      field,
+      side.groups[done.size..side.count],
+      is_last and after is none,
+    )
     rest = after else return side
   }
 }
@@ -148,10 +178,9 @@ fn Side.push(edit self, group: u16) fails Problem {
 
 // Leading zeros are fine here, since every program reads a group as hexadecimal.
 fn read_group(field: [u8]) -> u16 fails Problem {
+  claim if succeeds { is_hex_for(field, result) }
   claim every group: u16 {
-    if field == hex(group) { succeeds and result == group }
-  } by {
-    hex_reads_back(group)
+    if is_hex_for(field, group) { succeeds and result == group }
   }
 
   if not 1 <= field.size <= 4 { fail :bad_ipv6 }
@@ -172,6 +201,7 @@ pub fn mapped_ipv4(number: U128) -> u32? {
 
 pub fn text(number: U128) -> Text {
   claim result == canonical(number)
+  claim spells(result, number) by { canonical_spells(number, result) }
 
   if mapped_ipv4(number) is some(ending) { return "::ffff:{ipv4.text(ending)}" }
   groups = to_groups(number)
@@ -232,6 +262,17 @@ fn hex_digit(value: u16) -> Ascii {
 }
 
 fn to_groups(number: U128) -> [u16; 8] {
+  // The groups are the number's digits in base 65,536, with the most significant first.
+  claim number.value()
+    == (result[0] << 112)
+      + (result[1] << 96)
+      + (result[2] << 80)
+      + (result[3] << 64)
+      + (result[4] << 48)
+      + (result[5] << 32)
+      + (result[6] << 16)
+      + result[7]
+
   U128 { high, low } = number
   [
     u16.wrap(high >> 48),

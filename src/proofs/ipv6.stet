@@ -39,18 +39,11 @@ proof fn joined_grows(groups: [u16], next: u16) {
   if groups.size > 0 { joined_grows(groups[1..], next) }
 }
 
-// Whether these are the parts of the number's canonical text before and after its double colon.
-spec fn is_cut_of(number: U128, before: [u8], after: [u8]?) -> Bool {
-  if mapped_ipv4(number) is some(ending) {
-    return before == joined([]) and after is some(rest) and rest == "ffff:" + ipv4.dotted(ending)
-  }
-
-  groups = to_groups(number)
-  (start, end) = longest_zero_run(groups)
-  if end - start < 2 {
-    before == joined(groups) and after is none
+spec fn sides_spell(before: [u8], after: [u8]?, groups: [u16; 8]) -> Bool {
+  if after is some(rest) {
+    surrounds_zeros(before, rest, groups)
   } else {
-    before == joined(groups[..start]) and after is some(rest) and rest == joined(groups[end..])
+    lists(before, groups, true)
   }
 }
 
@@ -61,36 +54,144 @@ spec fn has_lone_colons(text: [u8]) -> Bool {
   }
 }
 
-proof fn joined_shape(groups: [u16]) {
-  claim has_lone_colons(joined(groups)) and not joined(groups).has('%')
-  claim groups.size == 0 or joined(groups)[0] != ':'
-
-  if groups.size > 1 { joined_shape(groups[1..]) }
+spec fn has_only_address_bytes(text: [u8]) -> Bool {
+  every c in text { digit_of(c) < 16 or c == ':' or c == '.' }
 }
 
-proof fn cuts_at_gap(text: [u8], before: [u8], after: [u8]) {
-  require text == before + "::" + after, has_lone_colons(before)
+proof fn list_shape(text: [u8], groups: [u16], may_end_dotted: Bool) {
+  require lists(text, groups, may_end_dotted)
 
-  claim text.cut_bytes("::").0 == before and text.cut_bytes("::").1 == some(after)
+  claim has_lone_colons(text) and has_only_address_bytes(text)
+  claim text.size == 0 or text[0] != ':'
+  claim text.count_of(':') >= groups.size - 2
+  decreases groups.size
 
+  if text.cut(':').1 is some(rest) { list_shape(rest, groups[1..], may_end_dotted) }
+}
+
+pub proof fn spelling_shape(text: [u8], number: U128) {
+  require spells(text, number)
+
+  claim has_only_address_bytes(text) and text.count_of(':') >= 2
+
+  groups = to_groups(number)
+  if text.find_bytes("::") is some(gap) {
+    prove every start in 0..8 {
+      if lists(text[..gap], groups[..start], false) { has_only_address_bytes(text[..gap]) }
+    } by {
+      if lists(text[..gap], groups[..start], false) {
+        list_shape(text[..gap], groups[..start], false)
+      }
+    }
+
+    prove every end in 1..=8 {
+      if lists(text[gap + 2..], groups[end..], true) { has_only_address_bytes(text[gap + 2..]) }
+    } by {
+      if lists(text[gap + 2..], groups[end..], true) {
+        list_shape(text[gap + 2..], groups[end..], true)
+      }
+    }
+  } else {
+    list_shape(text, groups, true)
+  }
+}
+
+proof fn joined_lists(groups: [u16], may_end_dotted: Bool) {
+  claim lists(joined(groups), groups, may_end_dotted)
+
+  if groups.size > 0 { hex_reads_back(groups[0]) }
+  if groups.size > 1 { joined_lists(groups[1..], may_end_dotted) }
+}
+
+proof fn spells_with_gap(before: [u8], after: [u8], number: U128, start: Int, end: Int) {
+  require 0 <= start < end <= 8, every i in start..end { to_groups(number)[i] == 0 }
+  require lists(before, to_groups(number)[..start], false),
+    lists(after, to_groups(number)[end..], true)
+
+  claim spells(before + "::" + after, number)
+
+  text = before + "::" + after
+  list_shape(before, to_groups(number)[..start], false)
   prove appears_at(text, "::", before.size)
+  prove text.find_bytes("::") == some(before.size)
+  prove text[..before.size] == before and text[before.size + 2..] == after
+  prove surrounds_zeros(before, after, to_groups(number))
 }
 
-proof fn canonical_cuts(number: U128, text: [u8]) {
+proof fn canonical_spells(number: U128, text: [u8]) {
   require text == canonical(number)
 
-  claim not text.has('%') and is_cut_of(number, text.cut_bytes("::").0, text.cut_bytes("::").1)
+  claim spells(text, number)
 
   groups = to_groups(number)
   (start, end) = longest_zero_run(groups)
   if mapped_ipv4(number) is some(ending) {
     // A mapped address has its double colon at the very start.
-    cuts_at_gap(text, [], "ffff:" + ipv4.dotted(ending))
+    prove groups[5] == 0xffff and groups[6] * 0x1_0000 + groups[7] == ending
+    prove lists(ipv4.dotted(ending), groups[6..], true)
+    prove is_hex_for("ffff", 0xffff)
+    spells_with_gap([], "ffff:" + ipv4.dotted(ending), number, 0, 5)
   } else if end - start < 2 {
-    joined_shape(groups)
+    joined_lists(groups, true)
+    list_shape(text, groups, true)
   } else {
-    joined_shape(groups[..start])
-    joined_shape(groups[end..])
-    cuts_at_gap(text, joined(groups[..start]), joined(groups[end..]))
+    joined_lists(groups[..start], false)
+    joined_lists(groups[end..], true)
+    spells_with_gap(joined(groups[..start]), joined(groups[end..]), number, start, end)
+  }
+}
+
+proof fn zeros_are_at(before: [u8], after: [u8], groups: [u16; 8], start: Int, end: Int) {
+  require 0 <= start < end <= 8, every i in start..end { groups[i] == 0 }
+  require lists(before, groups[..start], false), lists(after, groups[end..], true)
+
+  claim surrounds_zeros(before, after, groups)
+}
+
+// Whether the text before `at` is these groups, each with a colon after it.
+spec fn lists_up_to(text: [u8], at: Int, groups: [u16]) -> Bool {
+  if groups.size == 0 { return at == 0 }
+  0 < at <= text.size and text[at - 1] == ':' and lists(text[..at - 1], groups, false)
+}
+
+proof fn list_grows(
+  text: [u8],
+  at: Int,
+  done: [u16],
+  field: [u8],
+  more: [u16],
+  may_end_dotted: Bool,
+) {
+  require lists_up_to(text, at, done),
+    at + field.size <= text.size,
+    text[at..at + field.size] == field
+  require more.size > 0, lists(field, more, may_end_dotted)
+
+  claim lists(text[..at + field.size], done + more, may_end_dotted)
+
+  if done.size > 0 {
+    prove text[..at + field.size] == text[..at - 1] + ":" + field
+    lists_join(text[..at - 1], done, field, more, may_end_dotted)
+  }
+}
+
+proof fn lists_join(front: [u8], first: [u16], back: [u8], more: [u16], may_end_dotted: Bool) {
+  require first.size > 0,
+    lists(front, first, false),
+    more.size > 0,
+    lists(back, more, may_end_dotted)
+
+  claim lists(front + ":" + back, first + more, may_end_dotted)
+  decreases first.size
+
+  (field, after) = (front + ":" + back).cut(':')
+  prove field == front.cut(':').0
+  if front.cut(':').1 is some(rest) {
+    lists_join(rest, first[1..], back, more, may_end_dotted)
+    prove after == some(rest + ":" + back)
+    prove (first + more)[1..] == first[1..] + more
+  } else {
+    prove after == some(back)
+    prove (first + more)[1..] == more
   }
 }
