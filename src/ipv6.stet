@@ -52,10 +52,21 @@ spec fn is_hex_for(field: [u8], group: u16) -> Bool {
     and value_of_digits(field, 16) == group
 }
 
+// Whether the text's last field is the one spelling of this IPv4 address, and has all of its dots.
+spec fn ends_dotted(text: [u8], ending: u32) -> Bool {
+  last = ":" + ipv4.dotted(ending)
+  text.ends_with(last) and not text[..text.size - last.size].has('.')
+}
+
 pub fn read(text: [u8]) -> U128 fails Problem {
   claim if succeeds { spells(text, result) }
   claim every number: U128 {
     if spells(text, number) { succeeds and result == number }
+  }
+
+  // Whatever `spells` allows, no dotted number in the text has a leading zero.
+  claim if succeeds and text.has('.') { ends_dotted(text, u32.wrap(result.low)) } by {
+    spelling_ends_strictly(text, result)
   }
 
   prove every number: U128 {
@@ -196,6 +207,9 @@ fn read_group(field: [u8]) -> u16 fails Problem {
 
 // Returns the IPv4 address in the last 32 bits, if the number is in ::ffff:0:0/96.
 pub fn mapped_ipv4(number: U128) -> u32? {
+  claim (result is not none) == ((number.value() >> 32) == 0xffff)
+  claim if result is some(ending) { number.value() == 0xffff_0000_0000 + ending }
+
   if number.high == 0 and (number.low >> 32) == 0xffff { u32.wrap(number.low) } else { none }
 }
 
@@ -222,6 +236,14 @@ pub fn text(number: U128) -> Text {
 fn longest_zero_run(groups: [u16; 8]) -> (GroupCount, GroupCount) {
   claim result.0 <= result.1
   claim every i in result.0..result.1 { groups[i] == 0 }
+  claim every start in 0..8 {
+    every end in start + 1..=8 {
+      if every i in start..end { groups[i] == 0 } {
+        end - start < result.1 - result.0
+          or (end - start == result.1 - result.0 and start >= result.0)
+      }
+    }
+  }
 
   var best_start = 0, best_end = 0, start = 0
   for i, group in groups {

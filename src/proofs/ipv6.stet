@@ -22,7 +22,8 @@ spec fn joined(groups: [u16]) -> [u8] {
 
 spec fn hex(group: u16) -> [u8] {
   claim 1 <= result.size <= 4
-  claim every c in result { digit_of(c) < 16 }
+  claim every c in result { c is '0'..='9' | 'a'..='f' }
+  claim result.size == 1 or result[0] != '0'
 
   (if group >= 0x1000 { [hex_digit(group / 0x1000)] } else { [] })
     + (if group >= 0x100 { [hex_digit(group / 0x100 % 16)] } else { [] })
@@ -194,4 +195,60 @@ proof fn lists_join(front: [u8], first: [u16], back: [u8], more: [u16], may_end_
     prove after == some(back)
     prove (first + more)[1..] == more
   }
+}
+
+proof fn list_ends_strictly(text: [u8], groups: [u16], may_end_dotted: Bool) {
+  require lists(text, groups, may_end_dotted), text.has('.')
+
+  claim may_end_dotted and groups.size >= 2
+  claim ends_dotted(":" + text, u32(groups[groups.size - 2] * 0x1_0000 + groups[groups.size - 1]))
+  claim groups.size == 2
+    or ends_dotted(text, u32(groups[groups.size - 2] * 0x1_0000 + groups[groups.size - 1]))
+  decreases groups.size
+
+  (field, after) = text.cut(':')
+  if after is some(rest) {
+    list_ends_strictly(rest, groups[1..], may_end_dotted)
+    ending = u32(groups[groups.size - 2] * 0x1_0000 + groups[groups.size - 1])
+    prove text == field + (":" + rest)
+    ending_survives(field, ":" + rest, ending)
+    ending_survives(":", text, ending)
+  }
+}
+
+proof fn ending_survives(front: [u8], text: [u8], ending: u32) {
+  require not front.has('.'), ends_dotted(text, ending)
+
+  claim ends_dotted(front + text, ending)
+}
+
+proof fn spelling_ends_strictly(text: [u8], number: U128) {
+  require spells(text, number)
+
+  claim if text.has('.') { ends_dotted(text, u32.wrap(number.low)) }
+
+  if not text.has('.') { return }
+  groups = to_groups(number)
+  ending = u32.wrap(number.low)
+  prove ending == groups[6] * 0x1_0000 + groups[7]
+  gap = text.find_bytes("::") else {
+    list_ends_strictly(text, groups, true)
+    return
+  }
+
+  (before, after) = (text[..gap], text[gap + 2..])
+  prove every start in 0..8 {
+    if lists(before, groups[..start], false) { not before.has('.') }
+  } by {
+    if before.has('.') { list_ends_strictly(before, groups[..start], false) }
+  }
+
+  prove text == (before + ":") + (":" + after) and after.has('.')
+  prove every end in 1..=8 {
+    if lists(after, groups[end..], true) { ends_dotted(":" + after, ending) }
+  } by {
+    list_ends_strictly(after, groups[end..], true)
+  }
+
+  ending_survives(before + ":", ":" + after, ending)
 }
