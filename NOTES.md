@@ -27,8 +27,9 @@ SPEC.md doesn't settle these. Each says what the package does today.
   so never names, while `163.com`, `3com` and `10.0.0.1.example.com` are names:
   - a text whose last label is a number, as in `127.1`
   - one with a dot, whose last label starts with a digit, as in `10.0.0.1a`
-  - one that starts with a number and ends in a label of one letter, as in `192.168.x.x`
-  - three or more numbers and then one other label, as in `10.0.0.xx`, and also `1.2.3.com`
+  - one that starts with a number and ends in a label of one character, as in `192.168.x.x`
+  - three or more numbers and then one other label, as in `10.0.0.xx` and `10.0.0.1.local`, and
+    also `1.2.3.com`
 - A name may have underscores, and needs a letter. A label can't start or end with a hyphen.
 - Port 0 is accepted. A service name such as `http`, a range of ports and `:80` with no host aren't.
 - Ports and prefix lengths can't have leading zeros either. IPv6 groups can.

@@ -38,8 +38,13 @@ test "an address is never a name, however it's mangled" {
     "10.0.0.1a",
     "10.0.0.x",
     "10.0.0.xx",
+    "1.2.3.com",
+    "10.0.0.1.local",
+    "1.2.3.4.5.local",
+    "0xa.0.0.1.local",
     "192.168.x.x",
     "10.x",
+    "10.a._",
     "0xa.0.0.l",
     "10.0.0.1_0",
     "10.0.0.1-9",
