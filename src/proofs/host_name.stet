@@ -1,6 +1,8 @@
 // Lemmas about a name's labels.
 part of host_name
 
+import ../ipv4
+
 proof fn dots_separate_labels(name: [u8]) {
   claim name.parts('.').size == name.count_occurrences(".") + 1
   decreases name.size
@@ -86,4 +88,26 @@ proof fn dotted_digits_start_no_name(text: [u8], front: [u8], last: [u8]) {
     digits_make_number_labels(front)
     prove every i, label in front.parts('.') { text.parts('.')[i] == label }
   }
+}
+
+pub proof fn name_shape(name: HostName, text: [u8]) {
+  require name.is_written_as(text)
+
+  claim is_valid_name(without_final_dot(text))
+  claim every c in text { c is 'a'..='z' | 'A'..='Z' | '0'..='9' | '-' | '_' | '.' }
+
+  case_is_ignored(without_final_dot(text))
+}
+
+// Any text that ends in an IPv4 address is numeric.
+pub proof fn dotted_is_numeric(text: [u8], number: u32) {
+  require text.ends_with(ipv4.dotted(number))
+
+  claim is_meant_as_number(without_final_dot(text))
+
+  last = decimal(number % 256)
+  front = text[..text.size - last.size - 1]
+  prove text == front + "." + last
+  prove without_final_dot(text) == text
+  parts_join(front, '.', last)
 }
