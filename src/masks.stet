@@ -83,3 +83,8 @@ pub proof fn width_bounds(number: U128, width: BitCount) {
   require width == number.bit_width()
   claim width == 0 or low_bits(width - 1) < number by { cases width }
 }
+
+pub proof fn aligned_numbers_are_apart(a: U128, b: U128, count: BitCount) {
+  require a.bit_and(low_bits(count)) == u128.zero, b.bit_and(low_bits(count)) == u128.zero
+  claim a == b or (a.value() - b.value()).abs() >= 1 << count by { cases count }
+}

@@ -1,5 +1,5 @@
 import u128
-import ./address { Address, BitCount }
+import ./address { Address, BitCount, address_shape }
 import ./digits
 import ./masks
 import ./problem { Problem }
@@ -33,8 +33,25 @@ internal fn Network.starting_at(first: Address, host_bit_count: BitCount) -> Net
   Network { first, prefix_length: first.family().bits - host_bit_count }
 }
 
+pub spec fn Network.is_written_as(self, text: [u8]) -> Bool {
+  (before, after) = text.cut('/')
+  @first.is_written_as(before) and after is some(prefix) and @prefix_is_written_as(prefix)
+}
+
+// What follows the slash is the length in plain decimal, or else the mask.
+spec fn Network.prefix_is_written_as(self, text: [u8]) -> Bool {
+  text == decimal(@prefix_length) or @mask().is_written_as(text)
+}
+
 // Reads 10.0.0.0/8 or 10.0.0.0/255.0.0.0. It refuses 10.0.0.1/8, which `Interface.parse` reads.
 pub fn Network.parse(text: Str) -> Network fails Problem {
+  claim if succeeds { result.is_written_as(text) }
+  claim every network: Network {
+    if network.is_written_as(text) { succeeds and result == network }
+  } by {
+    prove Interface { address: network.first, network }.is_written_as(text)
+  }
+
   claim if succeeds {
     Interface.parse(text) == Interface { address: result.first, network: result }
   }
@@ -72,7 +89,12 @@ fn Network.host_bit_count(self) -> BitCount { @first.family().bits - @prefix_len
 pub Network is Shown, FromText {
   misfit = "must be a network such as 10.0.0.0/8"
 
-  fn text(self) -> Text { "{@first}/{@prefix_length}" }
+  fn text(self) -> Text {
+    claim @is_written_as(result)
+
+    proof address_shape(@first, @first.text())
+    "{@first}/{@prefix_length}"
+  }
 
   fn read(text: Str) -> Network? {
     Network.parse(text) catch _ { none }
@@ -85,7 +107,17 @@ pub type Interface { pub readonly address: Address, pub readonly network: Networ
 
 Interface is Equal
 
+pub spec fn Interface.is_written_as(self, text: [u8]) -> Bool {
+  (before, after) = text.cut('/')
+  @address.is_written_as(before) and after is some(prefix) and @network.prefix_is_written_as(prefix)
+}
+
 pub fn Interface.parse(text: Str) -> Interface fails Problem {
+  claim if succeeds { result.is_written_as(text) }
+  claim every interface: Interface {
+    if interface.is_written_as(text) { succeeds and result == interface }
+  }
+
   claim if succeeds { Address.parse(text.cut('/').0) == result.address }
 
   // What follows the slash is the prefix length in plain decimal, or else exactly its mask.
@@ -101,11 +133,25 @@ pub fn Interface.parse(text: Str) -> Interface fails Problem {
   address = Address.parse(before)
   prefix_length = read_prefix(after else fail :missing_prefix, address)
   network = Network.containing(address, prefix_length) else fail :bad_prefix_length
+  prove every other: Network {
+    if other.contains(address) and other.prefix_length == prefix_length { other == network }
+  } by {
+    only_network_of_its_length(other, network, address)
+  }
+
   Interface { address, network }
 }
 
 // Reads the length or the mask that follows an address.
 fn read_prefix(text: Str, address: Address) -> BitCount fails Problem {
+  claim every network: Network {
+    if network.first.family() == address.family() {
+      network.prefix_is_written_as(text) == (succeeds and result == network.prefix_length)
+    }
+  } by {
+    if network.mask().is_written_as(text) { address_shape(network.mask(), text) }
+  }
+
   if not (text.has('.') or text.has(':')) { return digits.read(text, 128, :bad_prefix_length) }
   mask = Address.parse(text) catch problem {
     fail if problem == :leading_zero { problem } else { :bad_mask }
@@ -118,9 +164,22 @@ fn read_prefix(text: Str, address: Address) -> BitCount fails Problem {
 pub Interface is Shown, FromText {
   misfit = "must be an address and a prefix length, such as 10.0.0.1/8"
 
-  fn text(self) -> Text { "{@address}/{@network.prefix_length}" }
+  fn text(self) -> Text {
+    claim @is_written_as(result)
+
+    proof address_shape(@address, @address.text())
+    "{@address}/{@network.prefix_length}"
+  }
 
   fn read(text: Str) -> Interface? {
     Interface.parse(text) catch _ { none }
   }
+}
+
+proof fn only_network_of_its_length(a: Network, b: Network, address: Address) {
+  require a.contains(address), b.contains(address), a.prefix_length == b.prefix_length
+
+  claim a == b
+
+  masks.aligned_numbers_are_apart(a.first.number, b.first.number, a.host_bit_count())
 }
