@@ -3,6 +3,8 @@
 
 pub module
 
+part src/proofs/netaddr
+
 must not panic
 
 import ./src/address
@@ -32,10 +34,27 @@ pub type Notation =
   | name(HostName)
   | endpoint(Endpoint)
 
+// Whether the text is one of the ways to write this value.
+pub spec fn Notation.is_written_as(self, text: [u8]) -> Bool {
+  match self {
+    :address(value) => Host.address(value).is_written_as(text)
+    :network(value) => value.is_written_as(text)
+    :range(value) => value.is_written_as(text)
+    :name(value) => value.is_written_as(text)
+    :endpoint(value) => value.is_written_as(text, default_port: none)
+  }
+}
+
 // Works out which form the text uses, and reads it. If only one form will do, call that type's own
 // `parse`, such as `Network.parse`.
 pub fn parse(text: Str) -> Notation fails Problem {
   claim terminates
+  claim if succeeds { result.is_written_as(text) }
+  claim every notation: Notation {
+    if notation.is_written_as(text) { succeeds and result == notation }
+  } by {
+    if notation.is_written_as(text) { punctuation_shows_form(notation, text) }
+  }
 
   // Whatever the form, it's read as strictly as its own type reads it.
   claim if succeeds {
@@ -60,11 +79,16 @@ pub fn parse(text: Str) -> Notation fails Problem {
 
 // An IPv6 address has at least two colons.
 fn has_port(text: Str) -> Bool {
+  claim result == has_port_marks(text)
+
+  proof endpoint.occurrences_of_colon(text)
   if text.starts_with("[") { text.contains("]:") } else { text.count(":") == 1 }
 }
 
 // Names have hyphens too.
 fn is_range(text: Str) -> Bool {
+  claim result == has_range_marks(text)
+
   text.has('-') and (text.has(':') or host_name.looks_numeric(text))
 }
 
@@ -72,6 +96,8 @@ pub Notation is Shown, FromText {
   misfit = "must be an IP address, a network, a range, a host name or a host and a port"
 
   fn text(self) -> Text {
+    claim @is_written_as(result)
+
     match self {
       :address(value) => value.text()
       :network(value) => value.text()
@@ -89,6 +115,9 @@ pub Notation is Shown, FromText {
 // Reads a port by itself, such as 8080.
 pub fn parse_port(text: Str) -> u16 fails Problem {
   claim if succeeds { text == decimal(result) }
+  claim every port: u16 {
+    if text == decimal(port) { succeeds and result == port }
+  }
 
   endpoint.read_port(text)
 }

@@ -1,5 +1,5 @@
 import u128 { U128 }
-import ./address { Address }
+import ./address { Address, address_shape }
 import ./masks
 import ./network { Network }
 import ./problem { Problem }
@@ -19,9 +19,21 @@ pub fn Range.new(first: Address, last: Address) -> Range fails Problem {
   Range { first, last }
 }
 
+pub spec fn Range.is_written_as(self, text: [u8]) -> Bool {
+  (before, after) = text.cut('-')
+  @first.is_written_as(before) and after is some(end) and @last.is_written_as(end)
+}
+
 // Both ends are written in full, since in 10.0.0.1-9 the 9 could be a last byte, a count or
 // 0.0.0.9.
 pub fn Range.parse(text: Str) -> Range fails Problem {
+  claim if succeeds { result.is_written_as(text) }
+  claim every range: Range {
+    if range.is_written_as(text) { succeeds and result == range }
+  } by {
+    if range.is_written_as(text) and text.cut('-').1 is some(end) { address_shape(range.last, end) }
+  }
+
   claim if succeeds { Address.parse(text.cut('-').0) == result.first }
   claim if succeeds {
     text.cut('-').1 is some(end) and Address.parse(end) == result.last
@@ -86,7 +98,12 @@ fn Range.leading_network(self) -> Network {
 pub Range is Shown, FromText {
   misfit = "must be a range such as 10.0.0.5-10.0.0.20"
 
-  fn text(self) -> Text { "{@first}-{@last}" }
+  fn text(self) -> Text {
+    claim @is_written_as(result)
+
+    proof address_shape(@first, @first.text())
+    "{@first}-{@last}"
+  }
 
   fn read(text: Str) -> Range? {
     Range.parse(text) catch _ { none }
