@@ -108,12 +108,15 @@ pub Notation is Shown, FromText {
   }
 
   fn read(text: Str) -> Notation? {
+    claim if parse(text) returns notation { result == some(notation) } else { result is none }
+
     parse(text) catch _ { none }
   }
 }
 
 // Reads a port by itself, such as 8080.
 pub fn parse_port(text: Str) -> u16 fails Problem {
+  claim terminates
   claim if succeeds { text == decimal(result) }
   claim every port: u16 {
     if text == decimal(port) { succeeds and result == port }

@@ -29,6 +29,7 @@ pub spec fn Address.is_written_as(self, text: [u8]) -> Bool {
 
 // Reads an address and nothing else, so there are no brackets, prefix length or port.
 pub fn Address.parse(text: Str) -> Address fails Problem {
+  claim terminates
   claim if succeeds { result.is_written_as(text) }
   claim every address: Address {
     if address.is_written_as(text) { succeeds and result == address }
@@ -79,6 +80,8 @@ pub Address is Shown, FromText {
   misfit = "must be an IP address"
 
   fn read(text: Str) -> Address? {
+    claim if Address.parse(text) returns address { result == some(address) } else { result is none }
+
     Address.parse(text) catch _ { none }
   }
 

@@ -26,6 +26,7 @@ pub spec fn Host.is_written_in_endpoint_as(self, text: [u8]) -> Bool {
 
 // Reads an address or a name. An IPv6 address may be in brackets.
 pub fn Host.parse(text: Str) -> Host fails Problem {
+  claim terminates
   claim if succeeds { result.is_written_as(text) }
   claim every host: Host {
     if host.is_written_as(text) { succeeds and result == host }
@@ -62,6 +63,8 @@ pub Host is Shown, FromText {
   }
 
   fn read(text: Str) -> Host? {
+    claim if Host.parse(text) returns host { result == some(host) } else { result is none }
+
     Host.parse(text) catch _ { none }
   }
 }
@@ -77,6 +80,7 @@ pub spec fn Endpoint.is_written_as(self, text: [u8], default_port: u16?) -> Bool
 // The text may leave out the port only if there's a `default_port`. An IPv6 address always needs
 // its brackets, since ::1:80 could be a whole address, or ::1 and a port.
 pub fn Endpoint.parse(text: Str, default_port: u16? = none) -> Endpoint fails Problem {
+  claim terminates
   claim if succeeds { result.is_written_as(text, default_port) }
   claim every endpoint: Endpoint {
     if endpoint.is_written_as(text, default_port) { succeeds and result == endpoint }
@@ -152,6 +156,12 @@ pub Endpoint is Shown, FromText {
   }
 
   fn read(text: Str) -> Endpoint? {
+    claim if Endpoint.parse(text) returns endpoint {
+      result == some(endpoint)
+    } else {
+      result is none
+    }
+
     Endpoint.parse(text) catch _ { none }
   }
 }

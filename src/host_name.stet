@@ -17,6 +17,7 @@ pub spec fn HostName.is_written_as(self, text: [u8]) -> Bool {
 }
 
 pub fn HostName.parse(text: Str) -> HostName fails Problem {
+  claim terminates
   claim succeeds == is_valid_name(without_final_dot(text))
   claim if succeeds { result.is_written_as(text) }
   claim every name: HostName {
@@ -158,6 +159,8 @@ pub HostName is Shown, FromText {
   }
 
   fn read(text: Str) -> HostName? {
+    claim if HostName.parse(text) returns name { result == some(name) } else { result is none }
+
     HostName.parse(text) catch _ { none }
   }
 }

@@ -45,6 +45,7 @@ spec fn Network.prefix_is_written_as(self, text: [u8]) -> Bool {
 
 // Reads 10.0.0.0/8 or 10.0.0.0/255.0.0.0. It refuses 10.0.0.1/8, which `Interface.parse` reads.
 pub fn Network.parse(text: Str) -> Network fails Problem {
+  claim terminates
   claim if succeeds { result.is_written_as(text) }
   claim every network: Network {
     if network.is_written_as(text) { succeeds and result == network }
@@ -97,6 +98,8 @@ pub Network is Shown, FromText {
   }
 
   fn read(text: Str) -> Network? {
+    claim if Network.parse(text) returns network { result == some(network) } else { result is none }
+
     Network.parse(text) catch _ { none }
   }
 }
@@ -113,6 +116,7 @@ pub spec fn Interface.is_written_as(self, text: [u8]) -> Bool {
 }
 
 pub fn Interface.parse(text: Str) -> Interface fails Problem {
+  claim terminates
   claim if succeeds { result.is_written_as(text) }
   claim every interface: Interface {
     if interface.is_written_as(text) { succeeds and result == interface }
@@ -172,6 +176,12 @@ pub Interface is Shown, FromText {
   }
 
   fn read(text: Str) -> Interface? {
+    claim if Interface.parse(text) returns interface {
+      result == some(interface)
+    } else {
+      result is none
+    }
+
     Interface.parse(text) catch _ { none }
   }
 }

@@ -27,6 +27,7 @@ pub spec fn Range.is_written_as(self, text: [u8]) -> Bool {
 // Both ends are written in full, since in 10.0.0.1-9 the 9 could be a last byte, a count or
 // 0.0.0.9.
 pub fn Range.parse(text: Str) -> Range fails Problem {
+  claim terminates
   claim if succeeds { result.is_written_as(text) }
   claim every range: Range {
     if range.is_written_as(text) { succeeds and result == range }
@@ -106,6 +107,8 @@ pub Range is Shown, FromText {
   }
 
   fn read(text: Str) -> Range? {
+    claim if Range.parse(text) returns range { result == some(range) } else { result is none }
+
     Range.parse(text) catch _ { none }
   }
 }
