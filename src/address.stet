@@ -46,6 +46,9 @@ pub fn Address.parse(text: Str) -> Address fails Problem {
 
 // Takes 4 or 16 bytes in network order, and returns none for any other size.
 pub fn Address.from_bytes(bytes: [u8]) -> Address? {
+  claim (result is not none) == (bytes.size is 4 | 16)
+  claim if result is some(address) { address.bytes() == bytes }
+
   match bytes.size {
     4 => Address.v4(bytes.load_be32(0))
     16 => Address.v6(U128 { high: bytes.load_be64(0), low: bytes.load_be64(8) })
@@ -55,6 +58,8 @@ pub fn Address.from_bytes(bytes: [u8]) -> Address? {
 
 // Returns 4 or 16 bytes in network order.
 pub fn Address.bytes(self) -> List<u8> {
+  claim result.size * 8 == @family().bits and big_endian(result) == @number.value()
+
   bytes = @number.be_bytes()
   copy bytes[if @is_v6 { 0 } else { 12 }..]
 }
@@ -73,6 +78,12 @@ internal fn Address.with_number(self, number: U128) -> Address {
 // Turns ::ffff:10.0.0.1 into 10.0.0.1, and leaves other addresses alone. A socket that listens on
 // both families reports IPv4 peers in that form, so call this before you look one up in a list.
 pub fn Address.unmapped(self) -> Address {
+  claim if 0xffff_0000_0000 <= @number.value() <= 0xffff_ffff_ffff {
+    result.family() == :v4 and result.number.value() == @number.value() - 0xffff_0000_0000
+  } else {
+    result == self
+  }
+
   if ipv6.mapped_ipv4(@number) is some(number) { Address.v4(number) } else { self }
 }
 

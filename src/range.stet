@@ -62,6 +62,7 @@ pub fn Range.prefixes(self) -> List<Network> {
     result.count(network => network.contains(address)) == if @contains(address) { 1 } else { 0 }
   }
 
+  claim every i in 1..result.size { result[i - 1].last() < result[i].first }
   claim terminates
 
   var networks = List<Network>(), rest = self
@@ -72,6 +73,8 @@ pub fn Range.prefixes(self) -> List<Network> {
         == if @first <= address < rest.first { 1 } else { 0 }
     }
 
+    invariant every i in 1..networks.size { networks[i - 1].last() < networks[i].first }
+    invariant networks.size == 0 or networks[networks.size - 1].last() < rest.first
     decreases @last.number.value() - rest.first.number.value()
 
     network = rest.leading_network()
