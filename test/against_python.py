@@ -1,6 +1,8 @@
 #!/usr/bin/env python3
-"""Compares the built demo with Python's ipaddress and with C's inet_aton."""
+"""Compares the built demo with Python's ipaddress, C's inet_aton and NOTES.md's rules."""
+import collections
 import ipaddress
+import itertools
 import random
 import re
 import socket
@@ -25,6 +27,13 @@ def spell(address):
     return rng.choice([str(address), str(address).upper(), address.exploded, dotted])
 
 
+def damage(entry, marks):
+    for _ in range(rng.choice([0, 1, 1, 2])):
+        at = rng.randint(0, len(entry))
+        entry = entry[:at] + rng.choice(["", *marks]) + entry[at + rng.randint(0, 2):]
+    return entry
+
+
 def random_entry():
     bits = rng.choice([32, 128])
     a, b = sorted([random_address(bits), random_address(bits)])
@@ -36,10 +45,26 @@ def random_entry():
         f"{start}/{spell(network.netmask)}",
         f"{spell(a)}-{spell(b)}",
     ])
-    for _ in range(rng.choice([0, 1, 1, 2])):
-        at = rng.randint(0, len(entry))
-        entry = entry[:at] + rng.choice(["", *"0019afx.:-/ +"]) + entry[at + rng.randint(0, 2):]
-    return entry
+    return damage(entry, "0019afx.:-/ +")
+
+
+def random_host_entry():
+    labels = ["0", "10", "163", "0xA", "1a", "1-9", "x", "_", "Db-1", "com", "a" * 62, "b" * 63]
+    host = rng.choice([
+        spell(random_address(32)),
+        spell(random_address(128)),
+        f"[{spell(random_address(128))}]",
+        ".".join(rng.choices(labels, k=rng.randint(1, 6))) + rng.choice(["", "."]),
+    ])
+    port = rng.choice([0, 80, 65535, 65536, rng.getrandbits(16)])
+    return damage(rng.choice([host, f"{host}:{port}"]), "0019aX.:-_[] +")
+
+
+def label_arrangements():
+    """Every text of up to six labels, from one label of each kind that the rules tell apart."""
+    for count in range(1, 7):
+        for labels in itertools.product(["10", "0xa", "1a", "x", "com"], repeat=count):
+            yield ".".join(labels)
 
 
 def show(address):
@@ -62,7 +87,7 @@ def prefix_length(text, start):
     return bits.count("1")
 
 
-def expected(entry):
+def expected_numeric(entry):
     """Returns the demo's line for an address, a network or a range, and otherwise None."""
     try:
         if "/" in entry:
@@ -77,6 +102,45 @@ def expected(entry):
         return f"address {show(ipaddress.ip_address(entry))}"
     except (ValueError, TypeError):
         return None
+
+
+# A label starts with 0x, or has digits and no letters. NOTES.md lists the four kinds of text.
+NUMBER = r"(0x[^.]*|[-_]*[0-9][-_0-9]*)"
+NUMERIC = rf"(.*\.)?{NUMBER}|.*\.[0-9][^.]*|{NUMBER}(\..*)?\.[^.]|({NUMBER}\.){{3,}}[^.]*"
+LABEL = r"(?!-)[-_0-9a-z]{1,63}(?<!-)"
+
+
+def expected_name(text):
+    name = text.lower().removesuffix(".")
+    is_well_formed = len(name) <= 253 and re.fullmatch(rf"({LABEL}\.)*{LABEL}", name)
+    if is_well_formed and re.search("[a-z]", name) and not re.fullmatch(NUMERIC, name):
+        return name
+    return None
+
+
+def expected_host(text):
+    """Returns a host as it's printed before a port, or None if it can't stand there."""
+    try:
+        if text.startswith("[") and text.endswith("]"):
+            return f"[{show(ipaddress.IPv6Address(text[1:-1]))}]"
+        return show(ipaddress.IPv4Address(text))
+    except ValueError:
+        return expected_name(text)
+
+
+def expected(entry):
+    """Returns the demo's line for an entry, or None if it has to be refused."""
+    if line := expected_numeric(entry):
+        return line
+    if name := expected_name(entry):
+        return f"name {name}"
+    if host := expected_host(entry):
+        return f"address {host.strip('[]')}"
+    before, _, port = entry.rpartition(":")
+    host = expected_host(before)
+    if host and re.fullmatch("0|[1-9][0-9]*", port) and int(port) <= 65535:
+        return f"endpoint {host}:{port}"
+    return None
 
 
 def c_reads_as_address(name):
@@ -95,17 +159,22 @@ def describe(demo, entries):
     return lines
 
 
-def check_random_entries(demo):
+def check_entries(demo):
     entries = [random_entry() for _ in range(60_000)]
+    entries += [random_host_entry() for _ in range(40_000)]
+    entries += label_arrangements()
+    counts = collections.Counter()
     for entry, line in zip(entries, describe(demo, entries)):
         if (wanted := expected(entry)) is not None:
             assert line == wanted, (entry, line, wanted)
-        elif line.startswith("name "):
-            assert not c_reads_as_address(line.removeprefix("name ")), (entry, line)
-        elif line.startswith("endpoint "):
-            assert entry.count(":") == 1, (entry, line)
         else:
             assert line.startswith("refused: "), (entry, line)
+        if line.startswith("name "):
+            assert not c_reads_as_address(line.removeprefix("name ")), (entry, line)
+        counts[line.split()[0]] += 1
+
+    # The five forms and the refusals each have to come up often.
+    assert len(counts) == 6 and min(counts.values()) >= 2000, counts
 
 
 def check_huge_entries(demo):
@@ -118,5 +187,5 @@ def check_huge_entries(demo):
 with tempfile.TemporaryDirectory() as folder:
     demo = f"{folder}/demo"
     subprocess.run(["stet", "build", "demo/main.stet", "-o", demo], check=True)
-    check_random_entries(demo)
+    check_entries(demo)
     check_huge_entries(demo)
