@@ -39,6 +39,7 @@ pub proof fn a_notation_reads_back(notation: Notation) {
 pub proof fn only_equal_notations_print_alike(a: Notation, b: Notation) {
   claim (a.text() == b.text()) == (a == b)
 
+  // As above, one text can't read back as two different values.
   a_notation_reads_back(a)
   a_notation_reads_back(b)
 }

@@ -84,8 +84,6 @@ pub fn Endpoint.parse(text: Str, default_port: u16? = none) -> Endpoint fails Pr
   claim if succeeds { result.is_written_as(text, default_port) }
   claim every endpoint: Endpoint {
     if endpoint.is_written_as(text, default_port) { succeeds and result == endpoint }
-  } by {
-    if endpoint.is_written_as(text, default_port) { endpoint_shape(endpoint, text, default_port) }
   }
 
   claim if succeeds and result.host is :name(name) { HostName.parse(text.cut(':').0) == name }
@@ -110,7 +108,6 @@ pub fn Endpoint.parse(text: Str, default_port: u16? = none) -> Endpoint fails Pr
 
   host = Host.parse(host_text)
   proof host_shape(host, host_text)
-  prove host.is_written_in_endpoint_as(host_text)
   port = if port_text is some(written) {
     read_port(written)
   } else {

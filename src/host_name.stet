@@ -154,7 +154,6 @@ pub HostName is Shown, FromText {
   fn text(self) -> Text {
     claim @is_written_as(result)
 
-    proof last_label_ends_name(@name)
     @name
   }
 

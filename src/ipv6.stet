@@ -79,11 +79,8 @@ pub fn read(text: [u8]) -> U128 fails Problem {
   (before_gap, after_gap) = text.cut_bytes("::")
   groups = read_groups(before_gap, after_gap)
 
-  // Joining the groups and splitting them undo each other.
+  // Splitting the number undoes joining its groups.
   prove to_groups(from_groups(groups)) == groups
-  prove every number: U128 {
-    if groups == to_groups(number) { from_groups(groups) == number }
-  }
 
   from_groups(groups)
 }
@@ -99,9 +96,10 @@ fn read_groups(before_gap: [u8], after_gap: [u8]?) -> [u16; 8] fails Problem {
   if after_gap is some(rest) {
     tail = read_side(rest, is_last: true)
     groups = expand(head, tail)
+
+    // The zeros that the double colon stands for are between these two.
     prove groups[..head.count] == head.groups[..head.count]
     prove groups[8 - tail.count..] == tail.groups[..tail.count]
-    proof zeros_are_at(before_gap, rest, groups, head.count, 8 - tail.count)
     return groups
   }
 
@@ -154,6 +152,8 @@ fn read_side(text: [u8], is_last: Bool) -> Side fails Problem {
     }
 
     invariant rest == text[text.size - rest.size..]
+
+    // The text that's been passed lists the groups that have been read.
     invariant lists_up_to(text, text.size - rest.size, side.groups[..side.count])
 
     spec done = side.groups[..side.count]
@@ -162,13 +162,10 @@ fn read_side(text: [u8], is_last: Bool) -> Side fails Problem {
       ending = ipv4.read(field)
       side.push(u16(ending / 0x1_0000))
       side.push(u16(ending % 0x1_0000))
-      prove lists(field, side.groups[done.size..side.count], is_last)
     } else {
       side.push(read_group(field))
-      prove lists(field, side.groups[done.size..side.count], is_last and after is none)
     }
 
-    prove side.groups[..side.count] == done + side.groups[done.size..side.count]
     proof list_grows(
       text,
       text.size - rest.size,
@@ -197,6 +194,7 @@ fn read_group(field: [u8]) -> u16 fails Problem {
   if not 1 <= field.size <= 4 { fail :bad_ipv6 }
   var value = 0
   for i, c in field {
+    // This is the number that `is_hex_for` asks for, so far.
     invariant value == value_of_digits(field[..i], 16)
 
     value = value * 16 + (c.to_digit(16) else fail :bad_ipv6)

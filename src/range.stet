@@ -73,7 +73,6 @@ pub fn Range.prefixes(self) -> List<Network> {
         == if @first <= address < rest.first { 1 } else { 0 }
     }
 
-    invariant every i in 1..networks.size { networks[i - 1].last() < networks[i].first }
     invariant networks.size == 0 or networks[networks.size - 1].last() < rest.first
     decreases @last.number.value() - rest.first.number.value()
 

@@ -1,6 +1,7 @@
 // Lemmas that show that the punctuation tells a host's forms apart, and a host from its port.
 part of endpoint
 
+// The marks that each kind of host has and lacks.
 pub proof fn host_shape(host: Host, text: [u8]) {
   require host.is_written_as(text)
 
@@ -52,14 +53,10 @@ pub proof fn occurrences_of_colon(text: [u8]) {
   claim text.count_occurrences(":") == text.count_of(':')
   decreases text.size
 
-  if text.find(':') is some(at) {
-    prove appears_at(text, ":", at)
-    prove text.find_bytes(":") == some(at)
-    prove text == text[..at] + ":" + text[at + 1..]
-    occurrences_of_colon(text[at + 1..])
-  }
+  if text.find(':') is some(at) { occurrences_of_colon(text[at + 1..]) }
 }
 
+// A valid endpoint is cut between its host and its port.
 proof fn endpoint_splits(
   endpoint: Endpoint,
   text: [u8],
@@ -78,25 +75,6 @@ proof fn endpoint_splits(
 
   if text.strip_suffix(":" + decimal(endpoint.port)) is some(front)
       and endpoint.host.is_written_in_endpoint_as(front) {
-    host_shape(endpoint.host, front)
-    prove text == front + ":" + decimal(endpoint.port)
-    prove text.has(':') and not text.ends_with("]")
     prove port is some(digits) and host.size == front.size
-  } else {
-    host_shape(endpoint.host, text)
-  }
-}
-
-pub proof fn endpoint_shape(endpoint: Endpoint, text: [u8], default_port: u16?) {
-  require endpoint.is_written_as(text, default_port)
-
-  claim text.starts_with("[") or text.count_of(':') <= 1
-
-  if text.strip_suffix(":" + decimal(endpoint.port)) is some(front)
-      and endpoint.host.is_written_in_endpoint_as(front) {
-    host_shape(endpoint.host, front)
-    prove text == front + ":" + decimal(endpoint.port)
-  } else {
-    host_shape(endpoint.host, text)
   }
 }

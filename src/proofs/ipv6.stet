@@ -1,4 +1,4 @@
-// What `text` writes, and the lemmas that show that `read` undoes it.
+// What `text` writes, and the lemmas that tie `text` and `read` to `spells`.
 part of ipv6
 
 pub spec fn canonical(number: U128) -> [u8] {
@@ -40,6 +40,7 @@ proof fn joined_grows(groups: [u16], next: u16) {
   if groups.size > 0 { joined_grows(groups[1..], next) }
 }
 
+// What `spells` says, of a text that's already cut at its double colon.
 spec fn sides_spell(before: [u8], after: [u8]?, groups: [u16; 8]) -> Bool {
   if after is some(rest) {
     surrounds_zeros(before, rest, groups)
@@ -115,7 +116,6 @@ proof fn spells_with_gap(before: [u8], after: [u8], number: U128, start: Int, en
   list_shape(before, to_groups(number)[..start], false)
   prove appears_at(text, "::", before.size)
   prove text.find_bytes("::") == some(before.size)
-  prove text[..before.size] == before and text[before.size + 2..] == after
   prove surrounds_zeros(before, after, to_groups(number))
 }
 
@@ -136,17 +136,8 @@ proof fn canonical_spells(number: U128, text: [u8]) {
     joined_lists(groups, true)
     list_shape(text, groups, true)
   } else {
-    joined_lists(groups[..start], false)
-    joined_lists(groups[end..], true)
     spells_with_gap(joined(groups[..start]), joined(groups[end..]), number, start, end)
   }
-}
-
-proof fn zeros_are_at(before: [u8], after: [u8], groups: [u16; 8], start: Int, end: Int) {
-  require 0 <= start < end <= 8, every i in start..end { groups[i] == 0 }
-  require lists(before, groups[..start], false), lists(after, groups[end..], true)
-
-  claim surrounds_zeros(before, after, groups)
 }
 
 // Whether the text before `at` is these groups, each with a colon after it.
@@ -171,7 +162,6 @@ proof fn list_grows(
   claim lists(text[..at + field.size], done + more, may_end_dotted)
 
   if done.size > 0 {
-    prove text[..at + field.size] == text[..at - 1] + ":" + field
     lists_join(text[..at - 1], done, field, more, may_end_dotted)
   }
 }
@@ -185,16 +175,7 @@ proof fn lists_join(front: [u8], first: [u16], back: [u8], more: [u16], may_end_
   claim lists(front + ":" + back, first + more, may_end_dotted)
   decreases first.size
 
-  (field, after) = (front + ":" + back).cut(':')
-  prove field == front.cut(':').0
-  if front.cut(':').1 is some(rest) {
-    lists_join(rest, first[1..], back, more, may_end_dotted)
-    prove after == some(rest + ":" + back)
-    prove (first + more)[1..] == first[1..] + more
-  } else {
-    prove after == some(back)
-    prove (first + more)[1..] == more
-  }
+  if front.cut(':').1 is some(rest) { lists_join(rest, first[1..], back, more, may_end_dotted) }
 }
 
 proof fn list_ends_strictly(text: [u8], groups: [u16], may_end_dotted: Bool) {
@@ -206,20 +187,7 @@ proof fn list_ends_strictly(text: [u8], groups: [u16], may_end_dotted: Bool) {
     or ends_dotted(text, u32(groups[groups.size - 2] * 0x1_0000 + groups[groups.size - 1]))
   decreases groups.size
 
-  (field, after) = text.cut(':')
-  if after is some(rest) {
-    list_ends_strictly(rest, groups[1..], may_end_dotted)
-    ending = u32(groups[groups.size - 2] * 0x1_0000 + groups[groups.size - 1])
-    prove text == field + (":" + rest)
-    ending_survives(field, ":" + rest, ending)
-    ending_survives(":", text, ending)
-  }
-}
-
-proof fn ending_survives(front: [u8], text: [u8], ending: u32) {
-  require not front.has('.'), ends_dotted(text, ending)
-
-  claim ends_dotted(front + text, ending)
+  if text.cut(':').1 is some(rest) { list_ends_strictly(rest, groups[1..], may_end_dotted) }
 }
 
 proof fn spelling_ends_strictly(text: [u8], number: U128) {
@@ -230,7 +198,6 @@ proof fn spelling_ends_strictly(text: [u8], number: U128) {
   if not text.has('.') { return }
   groups = to_groups(number)
   ending = u32.wrap(number.low)
-  prove ending == groups[6] * 0x1_0000 + groups[7]
   gap = text.find_bytes("::") else {
     list_ends_strictly(text, groups, true)
     return
@@ -243,12 +210,9 @@ proof fn spelling_ends_strictly(text: [u8], number: U128) {
     if before.has('.') { list_ends_strictly(before, groups[..start], false) }
   }
 
-  prove text == (before + ":") + (":" + after) and after.has('.')
   prove every end in 1..=8 {
     if lists(after, groups[end..], true) { ends_dotted(":" + after, ending) }
   } by {
     list_ends_strictly(after, groups[end..], true)
   }
-
-  ending_survives(before + ":", ":" + after, ending)
 }

@@ -33,7 +33,6 @@ proof fn range_punctuation(value: Range, text: [u8]) {
 
   (before, after) = text.cut('-')
   end = after else return
-  prove text == before + "-" + end
   address.address_shape(value.first, before)
   address.address_shape(value.last, end)
   if value.last.family() == :v4 {
@@ -47,7 +46,6 @@ proof fn endpoint_punctuation(value: Endpoint, text: [u8]) {
   claim not text.has('/') and has_port_marks(text)
 
   host = text.strip_suffix(":" + decimal(value.port)) else return
-  prove text == host + ":" + decimal(value.port)
   endpoint.host_shape(value.host, host)
   prove if text.starts_with("[") { appears_at(text, "]:", host.size - 1) }
 }
