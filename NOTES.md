@@ -13,6 +13,8 @@ SPEC.md doesn't settle these. Each says what the package does today.
   one machine, and dropping it would change which machine is meant.
 - **Is `fe80:1` a mistyped address?** It's read as the host `fe80` and the port 1, since nothing
   tells it from `db1:5432`. A text with two colons or more is never read as a name.
+- **Is `010.0.0.1.example.com` a dotted number with a leading zero?** No, it's a name, as
+  `10.0.0.1.example.com` is. Rule 1 covers the places where a dotted number is read as an address.
 
 ## Rules that must always hold
 1. A dotted number with a leading zero is refused, wherever it appears.
