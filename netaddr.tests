@@ -38,6 +38,10 @@ test "the loose spellings that inet_aton takes are refused everywhere" {
   expect parse(each(places).replace("_", spelling)) fails _
 }
 
+test "a sample address that was never filled in isn't a name" {
+  expect parse(each("192.168.xxx.xxx", "10.xx.xx.xx:80", "x.168.1.x")) fails :bad_ipv4
+}
+
 const pieces = [
   "0", "1", "01", "a", "F", "0x", ".", ":", "::", "-", "/", "[", "]", "1.2.3.4", "0.0.0.0",
 ]
