@@ -22,7 +22,7 @@ test "a refusal says what's wrong with the form that was meant" {
 
 // Each has a _ where a dotted address goes.
 const places = [
-  "_", "_:80", "_/32", "0.0.0.0/_", "_-255.0.0.0", "0.0.0.0-_", "::_", "[::_]:80", "::_/128",
+  "_", "_:80", "_/32", "0.0.0.0/_", "_-255.0.0.0", "0.0.0.0-_", "_-_", "::_", "[::_]:80", "::_/128",
 ]
 
 test "a leading zero is refused wherever a dotted address can be" {
@@ -40,6 +40,30 @@ test "the loose spellings that inet_aton takes are refused everywhere" {
 
 test "a sample address that was never filled in isn't a name" {
   expect parse(each("192.168.xxx.xxx", "10.xx.xx.xx:80", "x.168.1.x")) fails :bad_ipv4
+}
+
+type Letter = u8 where 'a' <= it <= 'z'
+data Placeholder { letter: Letter, size: Int } where 1 <= size <= 3
+
+test "an address with placeholders for some of its parts is refused wherever it stands" (
+  bytes: [u8; 4],
+  placeholders: [Placeholder; 4],
+) {
+  // Each bit of `hidden` stands for a part, and at least one part is left as a number.
+  for hidden in 1..15 {
+    var parts = List<Text>()
+    for i, placeholder in placeholders {
+      is_hidden = ((hidden >> i) & 1) == 1
+      letters = "{Char(placeholder.letter)}".repeat(placeholder.size)
+      parts.push(if is_hidden { letters } else { "{bytes[i]}" })
+    }
+
+    sample = parts.join(".")
+    for spelling in [sample, sample.upper_ascii(), sample + "."] {
+      expect HostName.parse(spelling) fails _
+      for place in places { expect parse(place.replace("_", spelling)) fails _ }
+    }
+  }
 }
 
 const pieces = [

@@ -1,5 +1,6 @@
 // Laws about several calls. This file is only here for its proofs, and users can't import it.
 import ./netaddr { Address, Endpoint, Host, HostName, Interface, Network, Notation, Range }
+import ./src/host_name
 
 pub proof fn an_address_reads_back(address: Address) {
   claim Address.parse(address.text()) == address
@@ -42,4 +43,29 @@ pub proof fn only_equal_notations_print_alike(a: Notation, b: Notation) {
   // As above, one text can't read back as two different values.
   a_notation_reads_back(a)
   a_notation_reads_back(b)
+}
+
+// No name is spelled like an IPv4 address with placeholders for some of its parts. Every parser
+// returns only what its text spells, so none of them reads such a text as a name.
+pub proof fn a_sample_address_is_no_name(name: HostName, a: [u8], b: [u8], c: [u8], d: [u8]) {
+  require is_sample_part(a), is_sample_part(b), is_sample_part(c), is_sample_part(d)
+  require is_digits(a) or is_digits(b) or is_digits(c) or is_digits(d)
+
+  claim not name.is_written_as(a + "." + b + "." + c + "." + d)
+
+  text = a + "." + b + "." + c + "." + d
+  parts_join(a, '.', b)
+  parts_join(a + "." + b, '.', c)
+  parts_join(a + "." + b + "." + c, '.', d)
+  prove text.parts('.') == [a, b, c, d]
+  if name.is_written_as(text) { host_name.name_shape(name, text) }
+}
+
+// A number, or a placeholder such as x, xxx or NN.
+spec fn is_sample_part(part: [u8]) -> Bool {
+  is_digits(part) or (part.size > 0 and part[0].is_letter() and every c in part { c == part[0] })
+}
+
+spec fn is_digits(part: [u8]) -> Bool {
+  part.size > 0 and every c in part { c is '0'..='9' }
 }
