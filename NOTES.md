@@ -32,6 +32,8 @@ SPEC.md doesn't settle these. Each says what the package does today.
   - one that starts with a number and ends in a label of one character, as in `192.168.x.x`
   - three or more numbers and then one other label, as in `10.0.0.xx` and `10.0.0.1.local`, and
     also `1.2.3.com`
+  - one with four or more labels and a digit, where no letter is next to a digit or to a different
+    letter, as in `192.168.xxx.xxx` and `10.0.xx.xx-10.0.yy.yy`, and also `www.m.58.cc`
 - A name may have underscores, and needs a letter. A label can't start or end with a hyphen.
 - Port 0 is accepted. A service name such as `http`, a range of ports and `:80` with no host aren't.
 - Ports and prefix lengths can't have leading zeros either. IPv6 groups can.

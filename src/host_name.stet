@@ -87,8 +87,27 @@ pub fn looks_numeric(text: Str) -> Bool {
   // Nor is one a single letter, so this catches 192.168.x.x.
   if last.size == 1 and is_numeric(front.cut('.').0) { return true }
 
-  // This catches 10.0.0.xx, and leaves 163.com and 10.0.0.1.example.com alone.
-  front.count(".") >= 2 and front.split('.').all(label => is_numeric(label))
+  // The rest have at least four labels, as an address does, which leaves 163.com alone.
+  if front.count(".") < 2 { return false }
+
+  // This catches 10.0.0.1.local, and leaves 10.0.0.1.example.com alone.
+  if front.split('.').all(label => is_numeric(label)) { return true }
+
+  // This catches 192.168.xxx.xxx, and leaves 1.163.com.cn and a.b.c.d alone.
+  name.bytes.any(c => c.is_digit()) and not has_word(name)
+}
+
+// Whether it has anything but numbers and placeholders, such as x or NNN, between its punctuation.
+fn has_word(name: [u8]) -> Bool {
+  claim result == not is_wordless(name)
+
+  for i in 1..name.size {
+    (a, b) = (name[i - 1].lower_ascii(), name[i].lower_ascii())
+    if a.is_letter() and (b.is_digit() or (b.is_letter() and b != a)) { return true }
+    if a.is_digit() and b.is_letter() { return true }
+  }
+
+  false
 }
 
 fn is_numeric(label: Str) -> Bool {
@@ -113,7 +132,7 @@ spec fn is_valid_label(label: [u8]) -> Bool {
   1 <= label.size <= 63 and label[0] != '-' and label[label.size - 1] != '-'
 }
 
-// The four kinds of numeric text, in the order that NOTES.md lists them.
+// The five kinds of numeric text, in the order that NOTES.md lists them.
 pub spec fn is_meant_as_number(name: [u8]) -> Bool {
   labels = name.parts('.')
   last = labels[labels.size - 1]
@@ -121,6 +140,20 @@ pub spec fn is_meant_as_number(name: [u8]) -> Bool {
     or (labels.size >= 2 and last.size >= 1 and last[0] is '0'..='9')
     or (labels.size >= 2 and is_number_label(labels[0]) and last.size == 1)
     or (labels.size >= 4 and every i in 0..labels.size - 1 { is_number_label(labels[i]) })
+    or (labels.size >= 4 and (any c in name { c is '0'..='9' }) and is_wordless(name))
+}
+
+// No letter is next to a digit, or to a different letter.
+spec fn is_wordless(name: [u8]) -> Bool {
+  every i in 1..name.size {
+    may_adjoin(name[i - 1], name[i]) and may_adjoin(name[i], name[i - 1])
+  }
+}
+
+spec fn may_adjoin(c: u8, other: u8) -> Bool {
+  c is not ('a'..='z' | 'A'..='Z')
+    or other is not ('a'..='z' | 'A'..='Z' | '0'..='9')
+    or c.lower_ascii() == other.lower_ascii()
 }
 
 spec fn is_number_label(label: [u8]) -> Bool {

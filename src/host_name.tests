@@ -11,6 +11,11 @@ test "real names may have digits, hyphens and underscores" {
     "3f4e5a6b7c8d",
     "163.com",
     "1.163.com",
+    "1.163.com.cn",
+    "www.163.cc",
+    "69.xxx",
+    "a.b.c.d",
+    "h1.2.r3.d4",
     "0.pool.ntp.org",
     "0xproject.com",
     "10.0.0.1.example.com",
@@ -43,6 +48,8 @@ test "an address is never a name, however it's mangled" {
     "1.2.3.4.5.local",
     "0xa.0.0.1.local",
     "192.168.x.x",
+    "192.168.Xxx.yyy",
+    "10.0.xx.xx-10.0.yy.yy",
     "10.x",
     "10.a._",
     "0xa.0.0.l",

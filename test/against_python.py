@@ -63,7 +63,7 @@ def random_host_entry():
 def label_arrangements():
     """Every text of up to six labels, from one label of each kind that the rules tell apart."""
     for count in range(1, 7):
-        for labels in itertools.product(["10", "0xa", "1a", "x", "com"], repeat=count):
+        for labels in itertools.product(["10", "0xa", "1a", "x", "xX", "com"], repeat=count):
             yield ".".join(labels)
 
 
@@ -104,16 +104,23 @@ def expected_numeric(entry):
         return None
 
 
-# A label starts with 0x, or has digits and no letters. NOTES.md lists the four kinds of text.
+# A label starts with 0x, or has digits and no letters. NOTES.md lists the five kinds of text.
 NUMBER = r"(0x[^.]*|[-_]*[0-9][-_0-9]*)"
 NUMERIC = rf"(.*\.)?{NUMBER}|.*\.[0-9][^.]*|{NUMBER}(\..*)?\.[^.]|({NUMBER}\.){{3,}}[^.]*"
+SAMPLE_PART = r"[0-9]*|([a-z])\1*"
 LABEL = r"(?!-)[-_0-9a-z]{1,63}(?<!-)"
+
+
+def is_numeric(name):
+    is_wordless = all(re.fullmatch(SAMPLE_PART, part) for part in re.split("[-_.]", name))
+    is_sample = is_wordless and name.count(".") >= 3 and re.search("[0-9]", name)
+    return is_sample or re.fullmatch(NUMERIC, name)
 
 
 def expected_name(text):
     name = text.lower().removesuffix(".")
     is_well_formed = len(name) <= 253 and re.fullmatch(rf"({LABEL}\.)*{LABEL}", name)
-    if is_well_formed and re.search("[a-z]", name) and not re.fullmatch(NUMERIC, name):
+    if is_well_formed and re.search("[a-z]", name) and not is_numeric(name):
         return name
     return None
 
