@@ -97,6 +97,11 @@ pub Notation is Shown, FromText {
 
   fn text(self) -> Text {
     claim @is_written_as(result)
+    claim if self is :address(value) { result == value.text() }
+    claim if self is :network(value) { result == value.text() }
+    claim if self is :range(value) { result == value.text() }
+    claim if self is :name(value) { result == value.text() }
+    claim if self is :endpoint(value) { result == value.text() }
 
     match self {
       :address(value) => value.text()

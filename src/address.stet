@@ -98,6 +98,7 @@ pub Address is Shown, FromText {
 
   fn text(self) -> Text {
     claim @is_written_as(result)
+    claim result == if @is_v6 { ipv6.canonical(@number) } else { ipv4.dotted(u32(@number.low)) }
 
     if @is_v6 { ipv6.text(@number) } else { ipv4.text(u32(@number.low)) }
   }

@@ -55,6 +55,8 @@ pub Host is Shown, FromText {
 
   fn text(self) -> Text {
     claim @is_written_as(result)
+    claim if self is :address(address) { result == address.text() }
+    claim if self is :name(name) { result == name.text() }
 
     match self {
       :address(address) => address.text()
@@ -144,6 +146,8 @@ pub Endpoint is Shown, FromText {
 
   fn text(self) -> Text {
     claim @is_written_as(result, default_port: none)
+    claim result == @host.text() + ":" + decimal(@port)
+      or result == "[" + @host.text() + "]:" + decimal(@port)
 
     if @host is :address(address) and address.family() == :v6 {
       "[{@host}]:{@port}"

@@ -92,6 +92,7 @@ pub Network is Shown, FromText {
 
   fn text(self) -> Text {
     claim @is_written_as(result)
+    claim result == @first.text() + "/" + decimal(@prefix_length)
 
     proof address_shape(@first, @first.text())
     "{@first}/{@prefix_length}"
@@ -170,6 +171,7 @@ pub Interface is Shown, FromText {
 
   fn text(self) -> Text {
     claim @is_written_as(result)
+    claim result == @address.text() + "/" + decimal(@network.prefix_length)
 
     proof address_shape(@address, @address.text())
     "{@address}/{@network.prefix_length}"

@@ -103,6 +103,7 @@ pub Range is Shown, FromText {
 
   fn text(self) -> Text {
     claim @is_written_as(result)
+    claim result == @first.text() + "-" + @last.text()
 
     proof address_shape(@first, @first.text())
     "{@first}-{@last}"
