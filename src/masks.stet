@@ -88,3 +88,38 @@ pub proof fn aligned_numbers_are_apart(a: U128, b: U128, count: BitCount) {
   require a.bit_and(low_bits(count)) == u128.zero, b.bit_and(low_bits(count)) == u128.zero
   claim a == b or (a.value() - b.value()).abs() >= 1 << count by { cases count }
 }
+
+pub proof fn alignment_weakens(number: U128, more: BitCount, fewer: BitCount) {
+  require fewer <= more, number.bit_and(low_bits(more)) == u128.zero
+  claim number.bit_and(low_bits(fewer)) == u128.zero
+
+  low_bits_nest(more, fewer)
+}
+
+pub proof fn aligned_has_trailing_zeros(number: U128, count: BitCount) {
+  require number.bit_and(low_bits(count)) == u128.zero
+  claim count <= number.trailing_zeros()
+}
+
+pub proof fn fitting_is_widest(room: U128, count: BitCount) {
+  require low_bits(count) <= room
+  claim count < room.bit_width() or (count == room.bit_width() and room == low_bits(count)) by {
+    cases count
+  }
+}
+
+pub proof fn block_stays_inside(a: U128, more: BitCount, b: U128, fewer: BitCount) {
+  require a.bit_and(low_bits(more)) == u128.zero, b.bit_and(low_bits(fewer)) == u128.zero
+  require fewer <= more, a <= b <= a.bit_or(low_bits(more))
+  claim b.bit_or(low_bits(fewer)) <= a.bit_or(low_bits(more))
+
+  low_bits_nest(more, fewer)
+  prove b.bit_and(low_bits(more).bit_not()) == a by { cases more }
+  prove b.bit_or(low_bits(more)) == a.bit_or(low_bits(more))
+  or_grows(b, low_bits(fewer), low_bits(more))
+}
+
+proof fn or_grows(number: U128, some_bits: U128, whole: U128) {
+  require whole.bit_and(some_bits) == some_bits
+  claim number.bit_or(some_bits) <= number.bit_or(whole)
+}

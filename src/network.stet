@@ -85,7 +85,7 @@ pub fn Network.contains(self, address: Address) -> Bool {
   @first <= address <= @last()
 }
 
-fn Network.host_bit_count(self) -> BitCount { @first.family().bits - @prefix_length }
+internal fn Network.host_bit_count(self) -> BitCount { @first.family().bits - @prefix_length }
 
 pub Network is Shown, FromText {
   misfit = "must be a network such as 10.0.0.0/8"
@@ -194,4 +194,18 @@ proof fn only_network_of_its_length(a: Network, b: Network, address: Address) {
   claim a == b
 
   masks.aligned_numbers_are_apart(a.first.number, b.first.number, a.host_bit_count())
+}
+
+// A network that starts inside another ends there too, unless it's larger and starts with it.
+pub proof fn networks_nest(a: Network, b: Network) {
+  require a.contains(b.first)
+
+  claim if b.prefix_length >= a.prefix_length { b.last() <= a.last() } else { b.first == a.first }
+
+  if b.prefix_length >= a.prefix_length {
+    masks.block_stays_inside(a.first.number, a.host_bit_count(), b.first.number, b.host_bit_count())
+  } else {
+    masks.alignment_weakens(b.first.number, b.host_bit_count(), a.host_bit_count())
+    masks.aligned_numbers_are_apart(a.first.number, b.first.number, a.host_bit_count())
+  }
 }

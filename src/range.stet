@@ -1,7 +1,7 @@
 import u128 { U128 }
 import ./address { Address, address_shape }
 import ./masks
-import ./network { Network }
+import ./network { Network, networks_nest }
 import ./problem { Problem }
 
 // The addresses from `first` to `last`, including both, such as 10.0.0.5-10.0.0.20.
@@ -63,6 +63,13 @@ pub fn Range.prefixes(self) -> List<Network> {
   }
 
   claim every i in 1..result.size { result[i - 1].last() < result[i].first }
+
+  // No network inside the range is split up, so any other exact cover needs at least one network
+  // for each of these.
+  claim every other: Network {
+    if @first <= other.first and other.last() <= @last { is_within_one(other, result) }
+  }
+
   claim terminates
 
   var networks = List<Network>(), rest = self
@@ -71,6 +78,12 @@ pub fn Range.prefixes(self) -> List<Network> {
     invariant every address: Address {
       networks.count(network => network.contains(address))
         == if @first <= address < rest.first { 1 } else { 0 }
+    }
+
+    invariant every other: Network {
+      if @first <= other.first < rest.first and other.last() <= @last {
+        is_within_one(other, networks)
+      }
     }
 
     invariant networks.size == 0 or networks[networks.size - 1].last() < rest.first
@@ -84,9 +97,26 @@ pub fn Range.prefixes(self) -> List<Network> {
   }
 }
 
+spec fn is_within_one(inner: Network, networks: [Network]) -> Bool {
+  any network in networks {
+    network.first <= inner.first and inner.last() <= network.last()
+  }
+}
+
 // Returns the largest network that starts where the range does and stays inside it.
 fn Range.leading_network(self) -> Network {
   claim result.first == @first and result.last() <= @last
+  claim every other: Network {
+    if result.contains(other.first) and other.last() <= @last { other.last() <= result.last() }
+  } by {
+    if result.contains(other.first) and other.last() <= @last {
+      networks_nest(result, other)
+      if other.first == @first {
+        masks.aligned_has_trailing_zeros(@first.number, other.host_bit_count())
+        masks.fitting_is_widest(@last.number.wrapping_sub(@first.number), other.host_bit_count())
+      }
+    }
+  }
 
   // The network's size is limited by how its start is aligned, and by the room that's left.
   room = @last.number.wrapping_sub(@first.number)
