@@ -78,7 +78,6 @@ pub fn looks_numeric(text: Str) -> Bool {
   last = after_dot else return is_numeric(name)
   prove name == front + "." + last
   proof parts_join(front, '.', last)
-  proof dots_separate_labels(front)
   prove name.parts('.') == front.parts('.') + [last]
 
   // No top-level domain starts with a digit, so this catches 10.1, 0x7f.0x1 and 10.0.0.1a.

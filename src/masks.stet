@@ -114,12 +114,7 @@ pub proof fn block_stays_inside(a: U128, more: BitCount, b: U128, fewer: BitCoun
   claim b.bit_or(low_bits(fewer)) <= a.bit_or(low_bits(more))
 
   low_bits_nest(more, fewer)
-  prove b.bit_and(low_bits(more).bit_not()) == a by { cases more }
-  prove b.bit_or(low_bits(more)) == a.bit_or(low_bits(more))
-  or_grows(b, low_bits(fewer), low_bits(more))
-}
 
-proof fn or_grows(number: U128, some_bits: U128, whole: U128) {
-  require whole.bit_and(some_bits) == some_bits
-  claim number.bit_or(some_bits) <= number.bit_or(whole)
+  // Above the larger block's host bits, the two numbers are the same.
+  prove b.bit_and(low_bits(more).bit_not()) == a
 }

@@ -3,13 +3,6 @@ part of host_name
 
 import ../ipv4
 
-proof fn dots_separate_labels(name: [u8]) {
-  claim name.parts('.').size == name.count_occurrences(".") + 1
-  decreases name.size
-
-  if name.find('.') is some(at) { dots_separate_labels(name[at + 1..]) }
-}
-
 proof fn labels_in_lower_case(name: [u8]) {
   claim name.lower_ascii().parts('.').size == name.parts('.').size
   claim every i, label in name.parts('.') {

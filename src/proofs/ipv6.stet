@@ -116,7 +116,6 @@ proof fn spells_with_gap(before: [u8], after: [u8], number: U128, start: Int, en
   list_shape(before, to_groups(number)[..start], false)
   prove appears_at(text, "::", before.size)
   prove text.find_bytes("::") == some(before.size)
-  prove surrounds_zeros(before, after, to_groups(number))
 }
 
 proof fn canonical_spells(number: U128, text: [u8]) {
