@@ -5,6 +5,9 @@ SPEC.md doesn't settle these. Each says what the package does today.
 
 - **Is `::ffff:10.0.0.1` the same address as `10.0.0.1`?** No. It stays an IPv6 address, so
   `10.0.0.0/8` doesn't contain it. A caller who wants them treated alike calls `unmapped()`.
+- **Should a list's entry such as `::ffff:10.0.0.0/104` match IPv4 peers?** It doesn't. It's accepted
+  as an IPv6 network, so it never contains a peer that was unmapped, and a deny list with it blocks
+  nobody. Networks and ranges could have an `unmapped()` too, or such entries could be refused.
 - **Is `10.0.0.1/8` a network?** No, it's refused, since some programs read it as one machine and
   others as all of `10.0.0.0/8`. `Interface.parse` reads it, and keeps both meanings apart.
 - **Is `example.com.` the same name as `example.com`?** Yes. The dot is dropped, so that it can't
@@ -15,6 +18,10 @@ SPEC.md doesn't settle these. Each says what the package does today.
   tells it from `db1:5432`. A text with two colons or more is never read as a name.
 - **Is `010.0.0.1.example.com` a dotted number with a leading zero?** No, it's a name, as
   `10.0.0.1.example.com` is. Rule 1 covers the places where a dotted number is read as an address.
+- **How mangled can an address be, and still count as one for rule 3?** Only the five kinds below
+  count. These are names: `192.168.1OO.lO` and `l27.0.0.l`, with letters for several digits,
+  `xxx.xxx.xxx.xxx`, with no digit, and `2001-db8--1`. Refusing every text of four short labels
+  would catch all but the last, and would also refuse real names such as `www.163.com.cn`.
 
 ## Rules that must always hold
 1. A dotted number with a leading zero is refused, wherever it appears.
@@ -41,4 +48,6 @@ SPEC.md doesn't settle these. Each says what the package does today.
   refused.
 - An inverted mask such as `0.0.0.255` counts as a mask with a gap. IPv6 networks take masks too.
 - A range has two whole addresses, in order. `10.0.0.1-9` and `10.0.0.*` are refused.
+- A refusal describes the form that the punctuation suggests. So `http://example.com` is told that
+  it's a bad IPv6 address, and `my-host:80:80` that it's a bad IPv4 one.
 - Only a mapped address, in `::ffff:0:0/96`, is printed with a dotted ending.
