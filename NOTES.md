@@ -1,27 +1,7 @@
 # Notes
 
 ## Open questions
-SPEC.md doesn't settle these. Each says what the package does today.
-
-- **Is `::ffff:10.0.0.1` the same address as `10.0.0.1`?** No. It stays an IPv6 address, so
-  `10.0.0.0/8` doesn't contain it. A caller who wants them treated alike calls `unmapped()`.
-- **Should a list's entry such as `::ffff:10.0.0.0/104` match IPv4 peers?** It doesn't. It's accepted
-  as an IPv6 network, so it never contains a peer that was unmapped, and a deny list with it blocks
-  nobody. Networks and ranges could have an `unmapped()` too, or such entries could be refused.
-- **Is `10.0.0.1/8` a network?** No, it's refused, since some programs read it as one machine and
-  others as all of `10.0.0.0/8`. `Interface.parse` reads it, and keeps both meanings apart.
-- **Is `example.com.` the same name as `example.com`?** Yes. The dot is dropped, so that it can't
-  get a name past a list. A resolver may then try its search domains on that name.
-- **Should a zone, as in `fe80::1%eth0`, be kept?** It's refused, since it only means something on
-  one machine, and dropping it would change which machine is meant.
-- **Is `fe80:1` a mistyped address?** It's read as the host `fe80` and the port 1, since nothing
-  tells it from `db1:5432`. A text with two colons or more is never read as a name.
-- **Is `010.0.0.1.example.com` a dotted number with a leading zero?** No, it's a name, as
-  `10.0.0.1.example.com` is. Rule 1 covers the places where a dotted number is read as an address.
-- **How mangled can an address be, and still count as one for rule 3?** Only the five kinds below
-  count. These are names: `192.168.1OO.lO` and `l27.0.0.l`, with letters for several digits,
-  `xxx.xxx.xxx.xxx`, with no digit, and `2001-db8--1`. Refusing every text of four short labels
-  would catch all but the last, and would also refuse real names such as `www.163.com.cn`.
+None.
 
 ## Rules that must always hold
 1. A dotted number with a leading zero is refused, wherever it appears.
@@ -30,6 +10,11 @@ SPEC.md doesn't settle these. Each says what the package does today.
 4. Equal addresses print identically, and what's printed reads back as the same value.
 5. The prefixes for a range cover every address in it exactly once, and nothing outside it.
 6. No text, however long or strange, crashes or hangs the program that parses it.
+7. An address is in a list's set exactly when some entry covers it and no exclusion does, whatever
+   the order of the lines, and whether or not it arrives mapped.
+8. Sets with the same addresses are equal and print identically, however they were made, and that
+   text reads back as the same set.
+9. A list never accepts an entry that's refused by itself.
 
 ## Other rules
 - A label is a number if it starts with `0x`, or has digits and no letters. These are numeric, and
@@ -41,13 +26,60 @@ SPEC.md doesn't settle these. Each says what the package does today.
     also `1.2.3.com`
   - one with four or more labels and a digit, where no letter is next to a digit or to a different
     letter, as in `192.168.xxx.xxx` and `10.0.xx.xx-10.0.yy.yy`, and also `www.m.58.cc`
+- Only those five kinds count for rule 3. `192.168.1OO.lO`, `l27.0.0.l`, `xxx.xxx.xxx.xxx` and
+  `2001-db8--1` are names, since a wider rule would refuse real ones such as `www.163.com.cn`.
+- `010.0.0.1.example.com` is a name. Rule 1 covers the places where a dotted number is read as an
+  address.
+- `fe80:1` is the host `fe80` and the port 1, since nothing tells it from `db1:5432`. A text with two
+  colons or more is never read as a name.
+- `example.com.` is the same name as `example.com`. The dot is dropped, so a resolver may then try
+  its search domains on that name.
 - A name may have underscores, and needs a letter. A label can't start or end with a hyphen.
 - Port 0 is accepted. A service name such as `http`, a range of ports and `:80` with no host aren't.
 - Ports and prefix lengths can't have leading zeros either. IPv6 groups can.
-- Whitespace is never trimmed or skipped, so `10.0.0.0 255.0.0.0` and `10.0.0.1 - 10.0.0.9` are
-  refused.
+- Only a list ignores whitespace, and only around an entry. So `10.0.0.0 255.0.0.0` and
+  `10.0.0.1 - 10.0.0.9` are refused everywhere.
+- A zone, as in `fe80::1%eth0`, is refused, since it only means something on one machine.
+- `10.0.0.1/8` is refused as a network, since it may mean one machine or all of `10.0.0.0/8`.
+  `Interface.parse` reads it, and keeps both meanings apart.
 - An inverted mask such as `0.0.0.255` counts as a mask with a gap. IPv6 networks take masks too.
 - A range has two whole addresses, in order. `10.0.0.1-9` and `10.0.0.*` are refused.
 - A refusal describes the form that the punctuation suggests. So `http://example.com` is told that
   it's a bad IPv6 address, and `my-host:80:80` that it's a bad IPv4 one.
 - Only a mapped address, in `::ffff:0:0/96`, is printed with a dotted ending.
+- Outside a set, `::ffff:10.0.0.1` is an IPv6 address, and isn't `10.0.0.1`. So the `Network`
+  `10.0.0.0/8` doesn't contain it until the caller has called `unmapped()`.
+- Outside a set, `::ffff:10.0.0.0/104` is an IPv6 network, and contains no IPv4 address.
+
+### Lists
+- Lines are numbered from 1, and end with LF or CRLF, which the last may lack. One byte order mark at
+  the very start is skipped.
+- A line with any other CR is bad, even in a comment. That has a reason of its own, which is given
+  whatever else is wrong with the line.
+- A `#` at a line's start, or after a space or a tab, begins a comment. Spaces and tabs around an
+  entry are ignored, as are blank lines.
+- A line has at most one entry: an address, a network or a range, in any spelling that
+  `netaddr.parse` accepts. Entries may repeat or overlap.
+- A `!` directly before an entry excludes it, and exclusions win wherever they stand. A list with no
+  entries, or only exclusions, is the empty set.
+- One bad line refuses the whole list. The refusal gives every bad line in order, with its number and
+  its reason. Its text has a line such as `line 3: ` and the reason for each, with no line end after
+  the last. No reason repeats the list's text.
+- A malformed entry has the reason that it gets by itself. All that follows a `!` is the entry, so a
+  lone `!` has the empty text's reason, which is about host names.
+- A valid host name or endpoint is bad, because a list takes no names or ports.
+- An entry or an exclusion that's exactly the whole of `::ffff:0:0/96`, however it's spelled, is bad,
+  with a reason of its own. Published deny lists have it, and don't mean all of IPv4.
+
+### Sets
+- To a set, a mapped address is its IPv4 address, in a lookup and in any entry that lies wholly
+  within `::ffff:0:0/96`.
+- An IPv6 entry that reaches outside that block, such as `::/0`, adds or excludes no IPv4 address,
+  mapped or not.
+- Making a set from values never fails, and there the whole block is all of IPv4.
+- A set's prefixes are the fewest that cover it exactly, without overlap, ascending, IPv4 first. None
+  lies within the mapped block. One spans that block exactly when the set has all of
+  `::fffe:0:0/96`.
+- A set's text is its prefixes, one to a line, with no line end after the last.
+- Reading a list of a million entries, combining two such sets, or making a million lookups in one
+  takes a few seconds at most, in any order and with any share of exclusions.
