@@ -8,6 +8,7 @@ part src/proofs/netaddr
 must not panic
 
 import ./src/address
+import ./src/address_set
 import ./src/endpoint
 import ./src/host_name
 import ./src/network
@@ -17,6 +18,7 @@ import ./src/range
 pub type BitCount = address.BitCount
 
 pub type Address = address.Address
+pub type AddressSet = address_set.AddressSet
 pub type Endpoint = endpoint.Endpoint
 pub type Family = address.Family
 pub type Host = endpoint.Host

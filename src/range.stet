@@ -19,6 +19,12 @@ pub fn Range.new(first: Address, last: Address) -> Range fails Problem {
   Range { first, last }
 }
 
+internal fn Range.between(first: Address, last: Address) -> Range {
+  proved require first.family() == last.family() and first <= last
+
+  Range { first, last }
+}
+
 pub spec fn Range.is_written_as(self, text: [u8]) -> Bool {
   (before, after) = text.cut('-')
   @first.is_written_as(before) and after is some(end) and @last.is_written_as(end)
