@@ -56,3 +56,20 @@ fn number_of(address: Address) -> U128 {
 pub fn AddressSet.contains(self, address: Address) -> Bool { @numbers.contains(number_of(address)) }
 
 pub fn AddressSet.is_empty(self) -> Bool { @numbers.spans.is_empty() }
+
+pub fn AddressSet.contains_all(self, other: AddressSet) -> Bool {
+  @numbers.contains_all(other.numbers)
+}
+
+pub fn AddressSet.union(self, other: AddressSet) -> AddressSet {
+  AddressSet { numbers: @numbers.union(other.numbers) }
+}
+
+pub fn AddressSet.intersection(self, other: AddressSet) -> AddressSet {
+  AddressSet { numbers: @numbers.intersection(other.numbers) }
+}
+
+// Returns the addresses that are in this set and not in `other`.
+pub fn AddressSet.difference(self, other: AddressSet) -> AddressSet {
+  AddressSet { numbers: @numbers.difference(other.numbers) }
+}

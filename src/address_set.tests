@@ -34,3 +34,22 @@ test "an IPv6 entry that reaches outside the mapped block adds no IPv4 address" 
   expect of_range("::fffe:ffff:ffff-::ffff:1.2.3.4") == of_network("::fffe:ffff:ffff/128")
   expect of_range("::ffff:1.2.3.4-::1:0:0:0") == of_network("::1:0:0:0/128")
 }
+
+test "sets are combined and compared" {
+  low = of_range("10.0.0.0-10.0.0.9")
+  high = of_network("10.0.0.8/29")
+  expect low.union(high) == of_network("10.0.0.0/28")
+  expect low.intersection(high) == of_network("10.0.0.8/31")
+  expect low.difference(high) == of_network("10.0.0.0/29")
+  expect low.union(high).contains_all(each(low, high, AddressSet.of()))
+  expect not low.contains_all(high)
+}
+
+test "all of IPv6 and all of IPv4 have nothing in common" {
+  v4 = of_network("0.0.0.0/0")
+  v6 = of_network("::/0")
+  expect v6.intersection(v4).is_empty()
+  expect v4.difference(v6) == v4
+  expect v6.union(v4).difference(v4) == v6
+  expect not v6.contains_all(of_network("::ffff:1.2.3.4/128"))
+}

@@ -44,6 +44,38 @@ pub fn NumberSet.contains_span(self, wanted: Span) -> Bool {
   @spans.get(at) is some(span) and span.first <= wanted.first and wanted.last <= span.last
 }
 
+pub fn NumberSet.contains_all(self, other: NumberSet) -> Bool {
+  other.spans.all(span => @contains_span(span))
+}
+
+pub fn NumberSet.union(self, other: NumberSet) -> NumberSet { NumberSet.of(@spans + other.spans) }
+
+pub fn NumberSet.intersection(self, other: NumberSet) -> NumberSet {
+  @difference(other.complement())
+}
+
+pub fn NumberSet.difference(self, other: NumberSet) -> NumberSet {
+  @complement().union(other).complement()
+}
+
+fn NumberSet.complement(self) -> NumberSet {
+  var gaps = List<Span>(), start = u128.zero
+  for span in @spans {
+    if start < span.first { gaps.push(Span(start, before(span.first))) }
+    if span.last == u128.max_value { return NumberSet { spans: gaps } }
+    start = after(span.last)
+  }
+
+  gaps.push(Span(start, u128.max_value))
+  NumberSet { spans: gaps }
+}
+
+fn before(number: U128) -> U128 {
+  proved require number > u128.zero
+
+  number.wrapping_sub(U128 { low: 1 })
+}
+
 fn after(number: U128) -> U128 {
   proved require number < u128.max_value
 

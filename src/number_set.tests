@@ -36,3 +36,16 @@ test "a set has just its spans' numbers, however they're cut up" (ends: List<(Pl
     expect set == from_bits(start, bits)
   }
 }
+
+test "sets combine as their bits do" (a: u16, b: u16) {
+  for start in row_starts {
+    left = from_bits(start, a)
+    right = from_bits(start, b)
+    expect left.union(right) == from_bits(start, a | b)
+    expect left.intersection(right) == from_bits(start, a & b)
+    expect left.difference(right) == from_bits(start, a & ~b)
+    expect left.contains_all(right) == ((a & b) == b)
+    expect left.contains_all(from_bits(start, a & b))
+    expect (left == right) == (a == b)
+  }
+}
