@@ -14,6 +14,9 @@ AddressSet is Equal
 // The mapped block, ::ffff:0:0/96.
 const mapped = Span(U128 { low: 0xffff_0000_0000 }, U128 { low: 0xffff_ffff_ffff })
 
+// ::fffe:0:0/96. Any network that's larger than the mapped block, and spans it, has these too.
+const neighbor = Span(U128 { low: 0xfffe_0000_0000 }, U128 { low: 0xfffe_ffff_ffff })
+
 // A network or a range that lies wholly within ::ffff:0:0/96 adds its IPv4 addresses. An IPv6 one
 // that reaches outside that block, such as ::/0, adds none.
 pub fn AddressSet.of(
@@ -72,4 +75,39 @@ pub fn AddressSet.intersection(self, other: AddressSet) -> AddressSet {
 // Returns the addresses that are in this set and not in `other`.
 pub fn AddressSet.difference(self, other: AddressSet) -> AddressSet {
   AddressSet { numbers: @numbers.difference(other.numbers) }
+}
+
+// Returns the fewest networks that cover just this set, in ascending order, with IPv4 first. An
+// IPv6 one may span the mapped block, as ::/0 does, and then stands for no IPv4 address.
+pub fn AddressSet.prefixes(self) -> List<Network> {
+  var networks = List<Network>()
+  for range in @ranges() { networks.append(range.prefixes()) }
+  networks
+}
+
+// The ranges that the prefixes are cut from.
+fn AddressSet.ranges(self) -> List<Range> {
+  block = NumberSet.of([mapped])
+  v4 = @numbers.intersection(block)
+
+  // An IPv6 range runs on through the block if that makes for larger networks.
+  v6 = if @numbers.contains_span(neighbor) {
+    @numbers.union(block)
+  } else {
+    @numbers.difference(block)
+  }
+
+  v4.spans.map(ipv4_range) + v6.spans.map(ipv6_range)
+}
+
+fn ipv4_range(span: Span) -> Range {
+  proved require mapped.first <= span.first and span.last <= mapped.last
+
+  Range.between(Address.v6(span.first).unmapped(), Address.v6(span.last).unmapped())
+}
+
+fn ipv6_range(span: Span) -> Range { Range.between(Address.v6(span.first), Address.v6(span.last)) }
+
+pub AddressSet is Shown {
+  fn text(self) -> Text { @prefixes().map(network => network.text()).join("\n") }
 }
