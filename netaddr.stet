@@ -11,6 +11,7 @@ import ./src/address
 import ./src/address_set
 import ./src/endpoint
 import ./src/host_name
+import ./src/list
 import ./src/network
 import ./src/problem
 import ./src/range
@@ -19,6 +20,8 @@ pub type BitCount = address.BitCount
 
 pub type Address = address.Address
 pub type AddressSet = address_set.AddressSet
+pub type BadLine = list.BadLine
+pub type BadList = list.BadList
 pub type Endpoint = endpoint.Endpoint
 pub type Family = address.Family
 pub type Host = endpoint.Host

@@ -1,5 +1,7 @@
 import u128 { U128 }
 import ./address { Address }
+import ./ipv6
+import ./list { BadList }
 import ./network { Network }
 import ./number_set { NumberSet, Span }
 import ./range { Range }
@@ -11,11 +13,17 @@ pub type AddressSet { numbers: NumberSet }
 
 AddressSet is Equal
 
-// The mapped block, ::ffff:0:0/96.
-const mapped = Span(U128 { low: 0xffff_0000_0000 }, U128 { low: 0xffff_ffff_ffff })
+const mapped = Span(ipv6.first_mapped, ipv6.last_mapped)
 
 // ::fffe:0:0/96. Any network that's larger than the mapped block, and spans it, has these too.
 const neighbor = Span(U128 { low: 0xfffe_0000_0000 }, U128 { low: 0xfffe_ffff_ffff })
+
+// Reads an allow list or a deny list. Each line has at most one address, network or range, and may
+// have a # comment. A ! before an entry excludes it, wherever that line stands.
+pub fn AddressSet.parse(text: Str) -> AddressSet fails BadList {
+  entries = list.read(text)
+  AddressSet.of(ranges: entries.included).difference(AddressSet.of(ranges: entries.excluded))
+}
 
 // A network or a range that lies wholly within ::ffff:0:0/96 adds its IPv4 addresses. An IPv6 one
 // that reaches outside that block, such as ::/0, adds none.

@@ -203,6 +203,10 @@ fn read_group(field: [u8]) -> u16 fails Problem {
   u16(value)
 }
 
+// The ends of the mapped block, ::ffff:0:0/96.
+pub const first_mapped = U128 { low: 0xffff_0000_0000 }
+pub const last_mapped = U128 { low: 0xffff_ffff_ffff }
+
 // Returns the IPv4 address in the last 32 bits, if the number is in ::ffff:0:0/96.
 pub fn mapped_ipv4(number: U128) -> u32? {
   claim (result is not none) == ((number.value() >> 32) == 0xffff)

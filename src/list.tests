@@ -1,0 +1,147 @@
+import ./address_set { AddressSet }
+import ./network { Network }
+
+fn set_of(lines: [Str]) -> AddressSet { AddressSet.parse(lines.join("\n")) }
+
+fn AddressSet.holds(self, address: Str) -> Bool { @contains(Address.parse(address)) }
+
+fn AddressSet.listing(self) -> Text { @prefixes().map(network => network.text()).join(" ") }
+
+fn refusal_of(text: Str) -> BadList {
+  _ = AddressSet.parse(text) catch refusal { return refusal }
+  panic("the list was accepted")
+}
+
+fn reasons(text: Str) -> List<(Int, Problem)> {
+  refusal_of(text).lines.map(line => (line.number, line.problem))
+}
+
+test "a list has comments, blank lines, overlaps and exclusions, in any order" {
+  lines: List<Str> = [
+    "# office",
+    "10.0.0.0/255.255.255.0",
+    "  10.0.1.0-10.0.1.255  # annex",
+    "",
+    "!10.0.0.128/25",
+    "2001:DB8::/33",
+    "2001:db8:8000::/33",
+    "10.0.0.200",
+  ]
+
+  set = set_of(lines)
+  expect set.listing() == "10.0.0.0/25 10.0.1.0/24 2001:db8::/32"
+  expect set.holds(each("10.0.0.127", "::ffff:10.0.1.7"))
+  expect not set.holds(each("10.0.0.128", "10.0.0.200"))
+  expect AddressSet.parse("\u{feff}" + lines.reversed().join("\r\n") + each("", "\r\n")) == set
+}
+
+test "everything but one network" {
+  set = set_of(["!10.0.0.0/8", "::/0", "0.0.0.0/0"])
+  expect set.listing()
+    == "0.0.0.0/5 8.0.0.0/7 11.0.0.0/8 12.0.0.0/6 16.0.0.0/4 32.0.0.0/3 64.0.0.0/2 128.0.0.0/1 ::/0"
+  expect set.holds(each("::ffff:11.0.0.1", "::1"))
+  expect not set.holds("::ffff:10.0.0.1")
+}
+
+test "a refusal gives every bad line, with its reason" {
+  text = [
+    "10.0.0.1", "010.0.0.2", "# fine", "!10.0.0.0/255.0.255.0", "example.com", "10.0.0.1:80",
+    "10.0.0.1#53", "! 10.0.0.3", "10.0.0.4 10.0.0.5", "::ffff:0.0.0.0-::ffff:255.255.255.255", "!",
+  ].join("\n")
+
+  expect reasons(text) == [
+    (2, :leading_zero),
+    (4, :mask_with_gap),
+    (5, :name_or_port_in_list),
+    (6, :name_or_port_in_list),
+    (7, :bad_ipv4),
+    (8, :bad_ipv4),
+    (9, :bad_ipv4),
+    (10, :whole_mapped_block),
+    (11, :bad_host_name),
+  ]
+
+  expect "{refusal_of(text)}".starts_with(
+    "line 2: a number has a leading zero, which some programs read as octal\nline 4: a mask has"
+  )
+
+  expect "{refusal_of("\n!a.com\r\n[::1]:80\n")}"
+    == "line 2: a list takes no host names or ports\nline 3: a list takes no host names or ports"
+}
+
+test "a malformed entry has the reason that it gets by itself" {
+  entry =
+    each("10.0.0.1/8", "1::2::3", "fe80::1%eth0", "::2-::1", "a.com:99999", "[::1", "é", "::1 ::2")
+  problem = reasons(each("{entry}", "!{entry}", " \t{entry}\t# why"))[0].1
+  expect netaddr.parse(entry) fails found and found == problem
+}
+
+test "only one ! excludes, and only directly before an entry" {
+  expect reasons(each("!!::1", "!\t::1", "::1!", "!#::1")) == [(1, :bad_ipv6)]
+  expect set_of(["::/127", "\t !::1 #!::"]).listing() == "::/128"
+}
+
+test "a CR is only allowed just before an LF" {
+  expect reasons(each("# old\r10.0.0.1", "::1\r", "::1\r\r\n", "\r", "\r::1\n", "::1\r::2"))
+    == [(1, :stray_carriage_return)]
+}
+
+test "only spaces and tabs are ignored, and only the first byte order mark" {
+  expect AddressSet.parse(each("\u{feff}", " \t\n\n", "\t#é", "\u{feff}#")).is_empty()
+  expect reasons("::1{each("\u{c}", "\u{b}", "\u{a0}", "\u{0}", "\u{c}# why")}") == [(1, :bad_ipv6)]
+  expect reasons("\u{feff}\u{feff}::1\n\u{feff}::1") == [(1, :bad_ipv6), (2, :bad_ipv6)]
+}
+
+test "the whole mapped block is refused, however it's spelled" {
+  block = each(
+    "::ffff:0:0/96",
+    "::FFFF:0.0.0.0/ffff:ffff:ffff:ffff:ffff:ffff::",
+    "0:0:0:0:0:ffff:0:0-::ffff:ffff:ffff",
+  )
+
+  expect reasons(each("", "!") + block) == [(1, :whole_mapped_block)]
+}
+
+test "the mapped block may be listed in parts" {
+  expect set_of(["::ffff:0:0/97", "::ffff:8000:0/97"]).listing() == "0.0.0.0/0"
+}
+
+test "only an entry within the mapped block adds or excludes IPv4 addresses" {
+  lines: List<Str> = ["::ffff:10.0.0.0/104", "!::ffff:10.128.0.0-::ffff:10.255.255.255", "!::/0"]
+  expect set_of(lines).listing() == "10.0.0.0/9"
+  expect not set_of(["::/0"]).holds(each("1.2.3.4", "::ffff:1.2.3.4"))
+  expect set_of(["::fffe:ffff:ffff-::1:0:0:0"]).listing() == "::fffe:ffff:ffff/128 ::1:0:0:0/128"
+  expect set_of(["::fffe:0:0/96"]).listing() == "::fffe:0:0/95"
+}
+
+test "a list's set combines with one that's made from values" {
+  a = set_of(["10.0.0.0-10.0.0.9", "[::1]"])
+  b = AddressSet.of(addresses: [Address.parse("::ffff:10.0.0.0")], networks: [
+    Network.parse("10.0.0.8/29"),
+  ])
+
+  expect a.union(b).listing() == "10.0.0.0/28 ::1/128"
+  expect a.intersection(b).listing() == "10.0.0.0/32 10.0.0.8/31"
+  expect a.difference(b).listing() == "10.0.0.1/32 10.0.0.2/31 10.0.0.4/30 ::1/128"
+  expect a.union(b).contains_all(a)
+  expect not a.contains_all(b)
+}
+
+test "a list may have the ends of each family" {
+  top = "ffff:ffff:ffff:ffff:ffff:ffff:ffff:ffff"
+  expect set_of(["::", "255.255.255.255", top, "255.255.255.254"]).listing()
+    == "255.255.255.254/31 ::/128 {top}/128"
+}
+
+test "there's just one empty set" {
+  other = set_of([each("", "::/0", "10.0.0.1")])
+  empty = each(set_of([""]), set_of(["# nobody"]), set_of(["!10.0.0.0/8"]), other.difference(other))
+  expect empty == AddressSet.of()
+  expect empty.is_empty() and empty.prefixes() == [] and empty.text() == ""
+  expect other.contains_all(empty)
+}
+
+test "any text is refused, or gives a set that reads back" (text: Text) {
+  set = AddressSet.parse(text) catch _ { return }
+  expect AddressSet.parse(set.text()) == set
+}
