@@ -1,0 +1,178 @@
+#!/usr/bin/env python3
+"""Compares the built lists demo with a slow model of NOTES.md's rules, and gives it huge lists."""
+import ipaddress
+import pathlib
+import random
+import subprocess
+import tempfile
+import time
+
+rng = random.Random(1)
+FAMILIES = {32: ipaddress.IPv4Address, 128: ipaddress.IPv6Address}
+MAPPED = range(0xFFFF << 32, 1 << 48)
+MILLION = 1 << 20
+
+# Random addresses are close to these, where the edge cases are.
+LANDMARKS = {
+    32: [0, 10 << 24, 1 << 31, 1 << 32],
+    128: [0, 0xFFFE << 32, MAPPED.start, MAPPED.start + (10 << 24), MAPPED.stop, 1 << 64, 1 << 128],
+}
+
+
+def run(*args, stdin="", code=0):
+    started = time.monotonic()
+    done = subprocess.run([demo, *args], input=stdin, capture_output=True, text=True, timeout=60)
+    assert done.returncode == code, (args, done.stdout[:200], done.stderr[:200])
+
+    # The promise is a few seconds for each step. This leaves room for a slow machine.
+    assert time.monotonic() - started < 20, args
+    return done.stdout.removesuffix("\n")
+
+
+def save(name, lines):
+    path = folder / name
+    path.write_text("\n".join(lines))
+    return path
+
+
+def dotted(number):
+    return f"{number >> 24}.{number >> 16 & 255}.{number >> 8 & 255}.{number & 255}"
+
+
+def random_number(bits):
+    return (rng.choice(LANDMARKS[bits]) + rng.choice([-3, -2, -1, -1, 0, 0, 1, 2])) % (1 << bits)
+
+
+def random_entry():
+    """Returns an entry's text, and its family, first number and last number."""
+    bits = rng.choice([32, 128, 128])
+    spell = FAMILIES[bits]
+    first, last = sorted([random_number(bits), random_number(bits)])
+    host_bits = rng.choice([0, 1, 2, 31, 32, min(33, bits), bits])
+    start = first >> host_bits << host_bits
+    text, first, last = rng.choice([
+        (f"{spell(first)}", first, first),
+        (f"{spell(first)}-{spell(last)}", first, last),
+        (f"{spell(start)}/{bits - host_bits}", start, start + (1 << host_bits) - 1),
+    ])
+    if (first, last) == (MAPPED[0], MAPPED[-1]):
+        return random_entry()
+    return text, (bits, first, last)
+
+
+def covers(entry, bits, number):
+    if bits == 128 and number in MAPPED:
+        bits, number = 32, number - MAPPED.start
+    entry_bits, first, last = entry
+    if first in MAPPED and last in MAPPED:
+        entry_bits, first, last = 32, first - MAPPED.start, last - MAPPED.start
+    return bits == entry_bits and first <= number <= last
+
+
+def random_list(name):
+    """Returns a list's file, a test of whether it has an address, and its entries."""
+    lines, included, excluded = [], [], []
+    for _ in range(rng.randint(0, 8)):
+        text, entry = random_entry()
+        mark, entries = rng.choice([("", included), ("", included), ("!", excluded)])
+        lines.append(rng.choice(["", " \t"]) + mark + text + rng.choice(["", " ", "\t# ::/0"]))
+        entries.append(entry)
+
+    def has(*address):
+        is_included = any(covers(entry, *address) for entry in included)
+        return is_included and not any(covers(entry, *address) for entry in excluded)
+
+    return save(name, lines), has, included + excluded
+
+
+def edges_of(entries):
+    """Returns every number at which an answer could change, in either family."""
+    edges = {MAPPED.start, MAPPED.stop}
+    for _, first, last in entries:
+        edges |= {first, last + 1, first - MAPPED.start, last + 1 - MAPPED.start}
+    return edges
+
+
+def by_halving(has, edges, bits, start, length):
+    """Keeps a network if the set has all of it but the mapped block, and otherwise halves it."""
+    size = 1 << (bits - length)
+    edges = [edge for edge in edges if start < edge < start + size]
+    answers = {has(bits, number) for number in [start, *edges] if number not in MAPPED}
+    if answers == {True}:
+        return [f"{FAMILIES[bits](start)}/{length}"]
+    if True not in answers:
+        return []
+    halves = [by_halving(has, edges, bits, half, length + 1) for half in [start, start + size // 2]]
+    return halves[0] + halves[1]
+
+
+def text_of(has, edges):
+    return "\n".join(by_halving(has, edges, 32, 0, 0) + by_halving(has, edges, 128, 0, 0))
+
+
+def check_random_pair():
+    a, in_a, a_entries = random_list("a")
+    b, in_b, b_entries = random_list("b")
+    edges = edges_of(a_entries + b_entries)
+    lists = a.read_text(), b.read_text()
+    text = text_of(in_a, edges)
+    assert run("show", a) == text, lists
+    assert run("show", save("again", [text])) == text, lists
+    assert run("union", a, b) == text_of(lambda *x: in_a(*x) or in_b(*x), edges), lists
+    assert run("intersection", a, b) == text_of(lambda *x: in_a(*x) and in_b(*x), edges), lists
+    assert run("difference", a, b) == text_of(lambda *x: in_a(*x) and not in_b(*x), edges), lists
+    missing = text_of(lambda *x: in_b(*x) and not in_a(*x), edges)
+    assert run("contains", a, b) == str(not missing).lower(), lists
+
+    peers = [(bits, random_number(bits)) for bits in [32, 128, 128] * 30]
+    answers = run("lookup", a, stdin="".join(f"{FAMILIES[bits](n)}\n" for bits, n in peers))
+    assert answers.split() == [str(in_a(*peer)).lower() for peer in peers], lists
+
+
+def shuffled(lines):
+    lines = list(lines)
+    rng.shuffle(lines)
+    return lines
+
+
+def check_huge_lists():
+    addresses = [dotted((10 << 24) + i) for i in range(MILLION)]
+    evens_text = "\n".join(f"{address}/32" for address in addresses[::2])
+    every = save("every", shuffled(addresses))
+    evens = save("evens", shuffled(["10.0.0.0/12", *(f"!{odd}" for odd in addresses[1::2])]))
+    odds = save("odds", reversed(addresses[1::2]))
+    assert run("show", every) == "10.0.0.0/12"
+    assert run("show", evens) == evens_text
+    assert run("union", evens, odds) == "10.0.0.0/12"
+    assert run("intersection", evens, odds) == ""
+    assert run("difference", evens, odds) == evens_text
+    assert run("contains", evens, evens) == "true"
+
+    peers = "".join(f"::ffff:{address}\n" for address in addresses)
+    assert run("lookup", evens, stdin=peers).split() == ["true", "false"] * (MILLION // 2)
+
+    # No two of these IPv6 networks touch, so each is a prefix.
+    networks = [f"2001:{1 + i // 1024:x}:{1 + i % 1024:x}:1::/64" for i in range(MILLION)]
+    scattered = save("scattered", shuffled(networks))
+    assert run("union", scattered, scattered) == "\n".join(networks)
+
+    refusal = run("show", save("names", ["a.com"] * MILLION), code=1).split("\n")
+    assert refusal == [f"line {i + 1}: a list takes no host names or ports" for i in range(MILLION)]
+
+
+def check_huge_lines():
+    for unit in [" ", "#", " #", "\n", "\r\n"]:
+        assert run("show", save("huge", [unit * 4_000_000])) == ""
+    for unit in ["!", "1#", "1 ", "\r"]:
+        refusal = run("show", save("huge", [unit * 4_000_000]), code=1)
+        assert refusal.startswith("line 1: ") and len(refusal) < 100, refusal[:200]
+
+
+with tempfile.TemporaryDirectory() as temporary:
+    folder = pathlib.Path(temporary)
+    demo = folder / "lists"
+    subprocess.run(["stet", "build", "demo/lists.stet", "-o", demo], check=True)
+    for _ in range(250):
+        check_random_pair()
+    check_huge_lists()
+    check_huge_lines()
