@@ -1,5 +1,8 @@
 // Laws about several calls. This file is only here for its proofs, and users can't import it.
-import ./netaddr { Address, Endpoint, Host, HostName, Interface, Network, Notation, Range }
+import ./netaddr {
+  Address, AddressSet, Endpoint, Host, HostName, Interface, Network, Notation, Range,
+}
+import ./src/address_set
 import ./src/host_name
 
 pub proof fn an_address_reads_back(address: Address) {
@@ -68,4 +71,17 @@ spec fn is_sample_part(part: [u8]) -> Bool {
 
 spec fn is_digits(part: [u8]) -> Bool {
   part.size > 0 and every c in part { c is '0'..='9' }
+}
+
+pub proof fn a_mapped_address_gets_the_same_answer(set: AddressSet, address: Address) {
+  claim set.contains(address) == set.contains(address.unmapped())
+}
+
+pub proof fn sets_with_the_same_addresses_are_alike(a: AddressSet, b: AddressSet) {
+  claim (a == b) == every address: Address { a.contains(address) == b.contains(address) }
+  claim if a == b { a.text() == b.text() }
+
+  if every address: Address { a.contains(address) == b.contains(address) } {
+    address_set.same_addresses_are_equal(a, b)
+  }
 }

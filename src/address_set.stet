@@ -1,9 +1,11 @@
+part proofs/address_set
+
 import u128 { U128 }
 import ./address { Address }
 import ./ipv6
 import ./list { BadList }
 import ./network { Network }
-import ./number_set { NumberSet, Span }
+import ./number_set { NumberSet, Span, any_span_has }
 import ./range { Range }
 
 // A set of addresses of both families. To a set, a mapped address is its IPv4 address.
@@ -18,11 +20,20 @@ const mapped = Span(ipv6.first_mapped, ipv6.last_mapped)
 // ::fffe:0:0/96. Any network that's larger than the mapped block, and spans it, has these too.
 const neighbor = Span(U128 { low: 0xfffe_0000_0000 }, U128 { low: 0xfffe_ffff_ffff })
 
+// Whether an entry from `first` to `last` stands for the address, as NOTES.md's rules for sets say.
+pub spec fn covers(first: Address, last: Address, address: Address) -> Bool {
+  if first.unmapped().family() == :v4 and last.unmapped().family() == :v4 {
+    first.unmapped() <= address.unmapped() <= last.unmapped()
+  } else {
+    address.unmapped().family() == :v6 and first <= address <= last
+  }
+}
+
 // Reads an allow list or a deny list. Each line has at most one address, network or range, and may
 // have a # comment. A ! before an entry excludes it, wherever that line stands.
 pub fn AddressSet.parse(text: Str) -> AddressSet fails BadList {
   entries = list.read(text)
-  AddressSet.of(ranges: entries.included).difference(AddressSet.of(ranges: entries.excluded))
+  AddressSet.of_ranges(entries.included).difference(AddressSet.of_ranges(entries.excluded))
 }
 
 // A network or a range that lies wholly within ::ffff:0:0/96 adds its IPv4 addresses. An IPv6 one
@@ -32,17 +43,44 @@ pub fn AddressSet.of(
   networks: [Network] = [],
   ranges: [Range] = [],
 ) -> AddressSet {
-  var spans = List<Span>()
-  for address in addresses { add_spans(edit spans, Range.between(address, address)) }
-  for network in networks {
-    add_spans(edit spans, Range.between(network.first, network.last()))
+  claim every address: Address {
+    result.contains(address)
+      == (addresses.any(other => other.unmapped() == address.unmapped())
+        or networks.any(network => covers(network.first, network.last(), address))
+        or ranges.any(range => covers(range.first, range.last, address)))
   }
 
-  for range in ranges { add_spans(edit spans, range) }
+  all = addresses.map(address => Range.between(address, address))
+    + networks.map(network => Range.between(network.first, network.last()))
+    + ranges
+
+  AddressSet.of_ranges(all)
+}
+
+fn AddressSet.of_ranges(ranges: [Range]) -> AddressSet {
+  claim every address: Address {
+    result.contains(address) == ranges.any(range => covers(range.first, range.last, address))
+  }
+
+  var spans = List<Span>()
+  for at, range in ranges {
+    invariant every address: Address {
+      any_span_has(spans, number_of(address))
+        == ranges[..at].any(done => covers(done.first, done.last, address))
+    }
+
+    add_spans(edit spans, range)
+  }
+
   AddressSet { numbers: NumberSet.of(spans) }
 }
 
 fn add_spans(edit spans: List<Span>, range: Range) {
+  claim every address: Address {
+    any_span_has(spans, number_of(address))
+      == (any_span_has(old spans, number_of(address)) or covers(range.first, range.last, address))
+  }
+
   first = number_of(range.first)
   last = number_of(range.last)
   is_inside = mapped.first <= first and last <= mapped.last
@@ -64,24 +102,51 @@ fn number_of(address: Address) -> U128 {
 }
 
 // The answer is the same whether or not an IPv4 address arrives mapped.
-pub fn AddressSet.contains(self, address: Address) -> Bool { @numbers.contains(number_of(address)) }
+pub fn AddressSet.contains(self, address: Address) -> Bool {
+  claim result == @numbers.has(number_of(address))
 
-pub fn AddressSet.is_empty(self) -> Bool { @numbers.spans.is_empty() }
+  @numbers.contains(number_of(address))
+}
+
+pub fn AddressSet.is_empty(self) -> Bool {
+  claim result == every address: Address { not @contains(address) }
+
+  prove if @numbers.spans.first() is some(span) { @contains(Address.v6(span.first)) }
+  @numbers.spans.is_empty()
+}
 
 pub fn AddressSet.contains_all(self, other: AddressSet) -> Bool {
+  claim result == every address: Address {
+    if other.contains(address) { @contains(address) }
+  }
+
+  proof numbers_are_addresses(self)
+  proof numbers_are_addresses(other)
   @numbers.contains_all(other.numbers)
 }
 
 pub fn AddressSet.union(self, other: AddressSet) -> AddressSet {
+  claim every address: Address {
+    result.contains(address) == (@contains(address) or other.contains(address))
+  }
+
   AddressSet { numbers: @numbers.union(other.numbers) }
 }
 
 pub fn AddressSet.intersection(self, other: AddressSet) -> AddressSet {
+  claim every address: Address {
+    result.contains(address) == (@contains(address) and other.contains(address))
+  }
+
   AddressSet { numbers: @numbers.intersection(other.numbers) }
 }
 
 // Returns the addresses that are in this set and not in `other`.
 pub fn AddressSet.difference(self, other: AddressSet) -> AddressSet {
+  claim every address: Address {
+    result.contains(address) == (@contains(address) and not other.contains(address))
+  }
+
   AddressSet { numbers: @numbers.difference(other.numbers) }
 }
 
