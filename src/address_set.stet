@@ -1,12 +1,12 @@
 part proofs/address_set
 
 import u128 { U128 }
-import ./address { Address }
+import ./address { Address, Family }
 import ./ipv6
 import ./list { BadList }
-import ./network { Network }
+import ./network { Network, networks_nest }
 import ./number_set { NumberSet, Span, any_span_has }
-import ./range { Range }
+import ./range { Range, is_within_one }
 
 // A set of addresses of both families. To a set, a mapped address is its IPv4 address.
 //
@@ -153,13 +153,126 @@ pub fn AddressSet.difference(self, other: AddressSet) -> AddressSet {
 // Returns the fewest networks that cover just this set, in ascending order, with IPv4 first. An
 // IPv6 one may span the mapped block, as ::/0 does, and then stands for no IPv4 address.
 pub fn AddressSet.prefixes(self) -> List<Network> {
+  // Read as a list's entries, they cover just the set's addresses.
+  claim every address: Address {
+    result.any(network => covers(network.first, network.last(), address)) == @contains(address)
+  }
+
+  claim are_ascending(result)
+  claim every network in result { not is_in_mapped_block(network) }
+  claim every address: Address {
+    if is_mapped(address) {
+      result.any(network => network.contains(address)) == @has_neighbor()
+    }
+  }
+
+  // No network that could be a prefix is split up, so any other exact cover needs at least one
+  // network for each of these.
+  claim every other: Network {
+    if @has_all_of(other) and not is_in_mapped_block(other) { is_within_one(other, result) }
+  }
+
+  ranges = @ranges()
+  networks = prefixes_of(ranges)
+  prove every other: Network {
+    if @has_all_of(other) and not is_in_mapped_block(other) { is_within_one(other, networks) }
+  } by {
+    if @has_all_of(other) and not is_in_mapped_block(other) {
+      whole_network_is_printed(self, other)
+    }
+  }
+
+  prove every network in networks { not is_in_mapped_block(network) } by {
+    no_prefix_is_mapped(self, networks, network)
+  }
+
+  prove every address: Address {
+    networks.any(network => covers(network.first, network.last(), address)) == @contains(address)
+  } by {
+    covering_is_containing(networks, address)
+    prove @is_printed(address.unmapped()) == @contains(address)
+  }
+
+  networks
+}
+
+spec fn are_ascending(networks: [Network]) -> Bool {
+  every j in 0..networks.size {
+    every i in 0..j { networks[i].last() < networks[j].first }
+  }
+}
+
+spec fn is_mapped(address: Address) -> Bool { address.unmapped() != address }
+
+spec fn is_in_mapped_block(network: Network) -> Bool {
+  is_mapped(network.first) and is_mapped(network.last())
+}
+
+spec fn AddressSet.has_all_of(self, network: Network) -> Bool {
+  every address: Address {
+    if covers(network.first, network.last(), address) { @contains(address) }
+  }
+}
+
+spec fn AddressSet.has_neighbor(self) -> Bool {
+  every number: U128 {
+    if 0xfffe_0000_0000 <= number.value() <= 0xfffe_ffff_ffff { @contains(Address.v6(number)) }
+  }
+}
+
+fn prefixes_of(ranges: [Range]) -> List<Network> {
+  proved require every j in 0..ranges.size {
+    every i in 0..j { ranges[i].last < ranges[j].first }
+  }
+
+  claim are_ascending(result)
+  claim every address: Address {
+    result.any(network => network.contains(address)) == ranges.any(range => range.contains(address))
+  }
+
+  claim every other: Network {
+    if is_within_a_range(other, ranges) { is_within_one(other, result) }
+  }
+
   var networks = List<Network>()
-  for range in @ranges() { networks.append(range.prefixes()) }
+  for at, range in ranges {
+    invariant are_ascending(networks)
+    invariant every network in networks { at > 0 and network.last() <= ranges[at - 1].last }
+    invariant every address: Address {
+      networks.any(network => network.contains(address))
+        == ranges[..at].any(done => done.contains(address))
+    }
+
+    invariant every other: Network {
+      if is_within_a_range(other, ranges[..at]) { is_within_one(other, networks) }
+    }
+
+    more = range.prefixes()
+    proof steps_ascend(more)
+    prove every network in more {
+      range.contains(network.first) and range.contains(network.last())
+    }
+
+    networks.append(more)
+  }
+
   networks
 }
 
 // The ranges that the prefixes are cut from.
 fn AddressSet.ranges(self) -> List<Range> {
+  claim every j in 0..result.size {
+    every i in 0..j { result[i].last < result[j].first }
+  }
+
+  claim every address: Address {
+    result.any(range => range.contains(address)) == @is_printed(address)
+  }
+
+  claim every other: Network {
+    if @prints_all_of(other) { is_within_a_range(other, result) }
+  }
+
   block = NumberSet.of([mapped])
   v4 = @numbers.intersection(block)
 
@@ -170,16 +283,39 @@ fn AddressSet.ranges(self) -> List<Range> {
     @numbers.difference(block)
   }
 
-  v4.spans.map(ipv4_range) + v6.spans.map(ipv6_range)
+  proof number_set.run_is_in_one_span(@numbers, neighbor)
+  proof numbers_are_addresses(self)
+  prove @numbers.contains_span(neighbor) == @has_neighbor()
+  prove every address: Address {
+    @is_printed(address)
+      == if address.family() == :v4 { v4.has(number_of(address)) } else { v6.has(address.number) }
+  }
+
+  ipv4_ranges(v4) + ipv6_ranges(v6)
 }
 
-fn ipv4_range(span: Span) -> Range {
-  proved require mapped.first <= span.first and span.last <= mapped.last
+fn ipv4_ranges(numbers: NumberSet) -> List<Range> {
+  proved require every number: U128 {
+    if numbers.has(number) { mapped.first <= number <= mapped.last }
+  }
 
-  Range.between(Address.v6(span.first).unmapped(), Address.v6(span.last).unmapped())
+  claim are_ranges_of(result, numbers, :v4)
+
+  prove every span in numbers.spans { numbers.has(span.first) and numbers.has(span.last) }
+  ranges = numbers.spans.map(
+    span => Range.between(Address.v6(span.first).unmapped(), Address.v6(span.last).unmapped())
+  )
+  proof spans_become_ranges(ranges, numbers, :v4)
+  ranges
 }
 
-fn ipv6_range(span: Span) -> Range { Range.between(Address.v6(span.first), Address.v6(span.last)) }
+fn ipv6_ranges(numbers: NumberSet) -> List<Range> {
+  claim are_ranges_of(result, numbers, :v6)
+
+  ranges = numbers.spans.map(span => Range.between(Address.v6(span.first), Address.v6(span.last)))
+  proof spans_become_ranges(ranges, numbers, :v6)
+  ranges
+}
 
 pub AddressSet is Shown {
   fn text(self) -> Text { @prefixes().map(network => network.text()).join("\n") }

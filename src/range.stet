@@ -103,7 +103,7 @@ pub fn Range.prefixes(self) -> List<Network> {
   }
 }
 
-spec fn is_within_one(inner: Network, networks: [Network]) -> Bool {
+pub spec fn is_within_one(inner: Network, networks: [Network]) -> Bool {
   any network in networks {
     network.first <= inner.first and inner.last() <= network.last()
   }
