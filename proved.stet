@@ -4,6 +4,7 @@ import ./netaddr {
 }
 import ./src/address_set
 import ./src/host_name
+import ./src/list
 
 pub proof fn an_address_reads_back(address: Address) {
   claim Address.parse(address.text()) == address
@@ -84,4 +85,21 @@ pub proof fn sets_with_the_same_addresses_are_alike(a: AddressSet, b: AddressSet
   if every address: Address { a.contains(address) == b.contains(address) } {
     address_set.same_addresses_are_equal(a, b)
   }
+}
+
+// Neither the order of a list's lines nor how often each is repeated makes any difference.
+pub proof fn lists_with_the_same_lines_are_alike(a: Str, b: Str) {
+  require a.lines().all(line => b.lines().has(line)), b.lines().all(line => a.lines().has(line))
+
+  claim if AddressSet.parse(a) returns set { AddressSet.parse(b) == set }
+
+  if AddressSet.parse(a) returns set and AddressSet.parse(b) returns other {
+    address_set.same_addresses_are_equal(set, other)
+  }
+}
+
+pub proof fn a_list_takes_no_entry_that_is_refused_by_itself(text: Str, line: Str, entry: Str) {
+  require text.lines().has(line), list.content_of(line).size > 0, entry == list.entry_of(line)
+
+  claim if netaddr.parse(entry) fails _ { AddressSet.parse(text) fails _ }
 }

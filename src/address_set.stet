@@ -29,10 +29,35 @@ pub spec fn covers(first: Address, last: Address, address: Address) -> Bool {
   }
 }
 
+// Whether some entry covers the address, and no exclusion does.
+pub spec fn is_listed(lines: [Str], address: Address) -> Bool {
+  lines.any(line => not list.is_exclusion(line) and line_covers(line, address))
+    and not lines.any(line => list.is_exclusion(line) and line_covers(line, address))
+}
+
+spec fn line_covers(line: [u8], address: Address) -> Bool {
+  any range: Range {
+    list.has_entry(line, range) and covers(range.first, range.last, address)
+  }
+}
+
 // Reads an allow list or a deny list. Each line has at most one address, network or range, and may
 // have a # comment. A ! before an entry excludes it, wherever that line stands.
 pub fn AddressSet.parse(text: Str) -> AddressSet fails BadList {
+  claim terminates
+  claim succeeds == text.lines().all(line => list.is_good(line))
+  claim if fails refusal { list.are_the_bad_lines(refusal.lines, text.lines()) }
+  claim if succeeds {
+    every address: Address { result.contains(address) == is_listed(text.lines(), address) }
+  }
+
   entries = list.read(text)
+  prove every address: Address {
+    is_listed(text.lines(), address)
+      == (entries.included.any(range => covers(range.first, range.last, address))
+        and not entries.excluded.any(range => covers(range.first, range.last, address)))
+  }
+
   AddressSet.of_ranges(entries.included).difference(AddressSet.of_ranges(entries.excluded))
 }
 

@@ -1,5 +1,7 @@
 // Reads the lines of an allow list or a deny list.
-import ../netaddr
+part proofs/list
+
+import ../netaddr { Notation }
 import ./address { Address }
 import ./ipv6
 import ./problem { Problem }
@@ -21,15 +23,92 @@ pub BadLine is Shown {
 
 pub data Entries { included: List<Range> = [], excluded: List<Range> = [] }
 
+pub spec fn Entries.are_those_of(self, lines: [Str]) -> Bool {
+  every range: Range {
+    @included.has(range) == lines.any(line => not is_exclusion(line) and has_entry(line, range))
+      and @excluded.has(range) == lines.any(line => is_exclusion(line) and has_entry(line, range))
+  }
+}
+
 type Line = blank | entry(Range) | exclusion(Range) | bad(Problem)
 
 const blanks = ascii_set(" \t")
 
+// What a line has, apart from its comment and the spaces and tabs around the rest.
+pub spec fn content_of(line: [u8]) -> [u8] {
+  line[..comment_from(line, 0)].trim_chars(ascii_set(" \t"))
+}
+
+spec fn comment_from(line: [u8], at: Int) -> Int {
+  decreases line.size - at
+  claim 0 <= result <= line.size
+
+  if not 0 <= at < line.size { return line.size }
+  if line[at] == '#' and (at == 0 or line[at - 1] is ' ' | '\t') {
+    at
+  } else {
+    comment_from(line, at + 1)
+  }
+}
+
+pub spec fn is_exclusion(line: [u8]) -> Bool { content_of(line).starts_with("!") }
+
+pub spec fn entry_of(line: [u8]) -> [u8] {
+  if is_exclusion(line) { content_of(line)[1..] } else { content_of(line) }
+}
+
+// Whether the line's entry spells just these addresses.
+pub spec fn has_entry(line: [u8], range: Range) -> Bool { spells(entry_of(line), range) }
+
+spec fn spells(entry: [u8], range: Range) -> Bool {
+  any notation: Notation {
+    notation.is_written_as(entry) and stands_for(notation, range)
+  }
+}
+
+spec fn stands_for(notation: Notation, range: Range) -> Bool {
+  match notation {
+    :address(address) => range.first == address and range.last == address
+    :network(network) => range.first == network.first and range.last == network.last()
+    :range(written) => range == written
+    :name(_) | :endpoint(_) => false
+  }
+}
+
+pub spec fn is_good(line: [u8]) -> Bool {
+  not line.has('\r')
+    and (content_of(line).size == 0
+      or any range: Range { has_entry(line, range) and not is_mapped_block(range) })
+}
+
+spec fn is_mapped_block(range: Range) -> Bool {
+  range.first.number.value() == 0xffff_0000_0000 and range.last.number.value() == 0xffff_ffff_ffff
+}
+
+// Whether these are the numbers of just the bad lines, in order.
+pub spec fn are_the_bad_lines(bad_lines: [BadLine], lines: [Str]) -> Bool {
+  (every i in 1..bad_lines.size { bad_lines[i - 1].number < bad_lines[i].number })
+    and (every bad in bad_lines {
+      1 <= bad.number <= lines.size and not is_good(lines[bad.number - 1])
+    })
+    and every index, line in lines {
+      is_good(line) or bad_lines.any(bad => bad.number == index + 1)
+    }
+}
+
 pub fn read(text: Str) -> Entries fails BadList {
+  claim succeeds == text.lines().all(line => is_good(line))
+  claim if fails refusal { are_the_bad_lines(refusal.lines, text.lines()) }
+  claim if succeeds { result.are_those_of(text.lines()) }
+
   var entries = Entries {}, bad_lines = List<BadLine>()
 
   // `lines` skips one byte order mark, and leaves in any CR that isn't part of a CRLF.
-  for index, line in text.lines() {
+  lines = text.lines()
+  for index, line in lines {
+    invariant are_the_bad_lines(bad_lines, lines[..index])
+    invariant if bad_lines.is_empty() { entries.are_those_of(lines[..index]) }
+
     match read_line(line) {
       :blank => {}
       :entry(range) => entries.included.push(range)
@@ -43,20 +122,33 @@ pub fn read(text: Str) -> Entries fails BadList {
 }
 
 fn read_line(line: Str) -> Line {
+  claim (result is :bad(_)) != is_good(line)
+  claim if is_good(line) {
+    every range: Range {
+      (result == :entry(range)) == (not is_exclusion(line) and has_entry(line, range))
+        and (result == :exclusion(range)) == (is_exclusion(line) and has_entry(line, range))
+    }
+  }
+
   // Some editors show a CR as a line end, so what follows one in a comment would look like an
   // entry.
   if line.has('\r') { return :bad(:stray_carriage_return) }
   content = line[..comment_start(line)].trim_chars(blanks)
+  prove content == content_of(line)
+  proof nothing_is_spelled_empty()
   if content.is_empty() { return :blank }
-  is_exclusion = content.starts_with("!")
   range = read_entry(content.trim_prefix("!")) catch problem { return :bad(problem) }
-  if is_exclusion { :exclusion(range) } else { :entry(range) }
+  if content.starts_with("!") { :exclusion(range) } else { :entry(range) }
 }
 
 // Returns the line's size if it has no comment. Some programs read 10.0.0.1#53 as an address and a
 // port, so a # that's joined to an entry doesn't begin one.
 fn comment_start(line: [u8]) -> Size {
+  claim result == comment_from(line, 0)
+
   for at, c in line {
+    invariant comment_from(line, 0) == comment_from(line, at)
+
     if c == '#' and (at == 0 or blanks.has(line[at - 1])) { return at }
   }
 
@@ -64,6 +156,13 @@ fn comment_start(line: [u8]) -> Size {
 }
 
 fn read_entry(text: Str) -> Range fails Problem {
+  claim if succeeds { spells(text, result) and not is_mapped_block(result) }
+  claim every range: Range {
+    if spells(text, range) {
+      if is_mapped_block(range) { fails } else { succeeds and result == range }
+    }
+  }
+
   range = match netaddr.parse(text) {
     :address(address) => Range.between(address, address)
     :network(network) => Range.between(network.first, network.last())
