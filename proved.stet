@@ -103,3 +103,9 @@ pub proof fn a_list_takes_no_entry_that_is_refused_by_itself(text: Str, line: St
 
   claim if netaddr.parse(entry) fails _ { AddressSet.parse(text) fails _ }
 }
+
+pub proof fn a_set_reads_back(set: AddressSet) {
+  claim AddressSet.parse(set.text()) == set
+
+  if AddressSet.parse(set.text()) returns again { address_set.same_addresses_are_equal(again, set) }
+}

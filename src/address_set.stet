@@ -343,5 +343,15 @@ fn ipv6_ranges(numbers: NumberSet) -> List<Range> {
 }
 
 pub AddressSet is Shown {
-  fn text(self) -> Text { @prefixes().map(network => network.text()).join("\n") }
+  fn text(self) -> Text {
+    claim result == @prefixes().map(network => network.text()).join("\n")
+    claim result.lines().all(line => list.is_good(line))
+    claim every address: Address { is_listed(result.lines(), address) == @contains(address) }
+
+    networks = @prefixes()
+    texts = networks.map(network => network.text())
+    text = texts.join("\n")
+    proof prefixes_make_a_list(networks, texts, text)
+    text
+  }
 }

@@ -4,6 +4,7 @@ part proofs/list
 import ../netaddr { Notation }
 import ./address { Address }
 import ./ipv6
+import ./network { Network }
 import ./problem { Problem }
 import ./range { Range }
 

@@ -1,5 +1,4 @@
 import ./address_set { AddressSet }
-import ./network { Network }
 
 fn set_of(lines: [Str]) -> AddressSet { AddressSet.parse(lines.join("\n")) }
 

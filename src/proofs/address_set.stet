@@ -148,3 +148,31 @@ proof fn covering_is_containing(networks: [Network], address: Address) {
   claim networks.any(network => covers(network.first, network.last(), address))
     == networks.any(network => network.contains(address.unmapped()))
 }
+
+proof fn prefixes_make_a_list(networks: [Network], texts: [Text], text: Str) {
+  require texts.size == networks.size, text == texts.join("\n")
+  require every i, network in networks {
+    network.is_written_as(texts[i]) and not is_in_mapped_block(network)
+  }
+
+  claim text.lines().all(line => list.is_good(line))
+  claim every address: Address {
+    is_listed(text.lines(), address)
+      == networks.any(network => covers(network.first, network.last(), address))
+  }
+
+  prove every i, network in networks { list.is_bare(texts[i]) } by {
+    list.network_is_bare(network, texts[i])
+  }
+
+  list.bare_lines_split(texts, text)
+  lines = text.lines()
+  prove every i, network in networks {
+    list.is_good(lines[i]) and not list.is_exclusion(lines[i]) and every address: Address {
+      line_covers(lines[i], address) == covers(network.first, network.last(), address)
+    }
+  } by {
+    list.network_is_a_line(network, lines[i])
+    prove list.has_entry(lines[i], Range.between(network.first, network.last()))
+  }
+}

@@ -8,3 +8,70 @@ proof fn nothing_is_spelled_empty() {
     if found.is_written_as("") { address.address_shape(found, "") }
   }
 }
+
+// Whether the text has only what a network is written with, and so nothing that a list looks for.
+pub spec fn is_bare(text: [u8]) -> Bool {
+  text.size > 0 and every c in text { '.' <= c <= 'f' }
+}
+
+pub proof fn network_is_bare(network: Network, text: [u8]) {
+  require network.is_written_as(text)
+  claim is_bare(text)
+
+  (before, after) = text.cut('/')
+  prefix = after else return
+  address.address_shape(network.first, before)
+  if network.mask().is_written_as(prefix) { address.address_shape(network.mask(), prefix) }
+}
+
+pub proof fn network_is_a_line(network: Network, line: Str) {
+  require network.is_written_as(line)
+
+  claim not is_exclusion(line)
+  claim is_good(line)
+    or network.first == Address.v6(ipv6.first_mapped)
+      and network.last() == Address.v6(ipv6.last_mapped)
+  claim every range: Range {
+    has_entry(line, range) == stands_for(:network(network), range)
+  }
+
+  network_is_bare(network, line)
+  no_comment(line, 0)
+  prove content_of(line) == line
+  prove Notation.network(network).is_written_as(line)
+  prove netaddr.parse(line) == :network(network)
+  prove has_entry(line, Range.between(network.first, network.last()))
+}
+
+proof fn no_comment(line: [u8], at: Int) {
+  require is_bare(line), at >= 0
+  decreases line.size - at
+  claim comment_from(line, at) == line.size
+
+  if at < line.size { no_comment(line, at + 1) }
+}
+
+pub proof fn bare_lines_split(lines: [Text], text: Str) {
+  require text == lines.join("\n"), every line in lines { is_bare(line) }
+  claim text.lines().size == lines.size and every i, line in lines { text.lines()[i] == line }
+
+  joined_lines_split(lines)
+}
+
+proof fn joined_lines_split(lines: [[u8]]) {
+  require every line in lines { is_bare(line) }
+  claim lines.join("\n").line_list() == lines
+
+  if lines.size > 1 {
+    joined_lines_split(lines[1..])
+    join_from_front(lines)
+    prove (lines[0] + "\n" + lines[1..].join("\n")).find_or_end('\n') == lines[0].size
+  }
+}
+
+proof fn join_from_front(lines: [[u8]]) {
+  require lines.size > 1
+  claim lines.join("\n") == lines[0] + "\n" + lines[1..].join("\n")
+
+  if lines.size > 2 { join_from_front(lines[..lines.size - 1]) }
+}
