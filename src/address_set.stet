@@ -146,7 +146,6 @@ pub fn AddressSet.contains_all(self, other: AddressSet) -> Bool {
   }
 
   proof numbers_are_addresses(self)
-  proof numbers_are_addresses(other)
   @numbers.contains_all(other.numbers)
 }
 
@@ -326,7 +325,6 @@ fn ipv4_ranges(numbers: NumberSet) -> List<Range> {
 
   claim are_ranges_of(result, numbers, :v4)
 
-  prove every span in numbers.spans { numbers.has(span.first) and numbers.has(span.last) }
   ranges = numbers.spans.map(
     span => Range.between(Address.v6(span.first).unmapped(), Address.v6(span.last).unmapped())
   )

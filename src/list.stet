@@ -136,7 +136,6 @@ fn read_line(line: Str) -> Line {
   if line.has('\r') { return :bad(:stray_carriage_return) }
   content = line[..comment_start(line)].trim_chars(blanks)
   prove content == content_of(line)
-  proof nothing_is_spelled_empty()
   if content.is_empty() { return :blank }
   range = read_entry(content.trim_prefix("!")) catch problem { return :bad(problem) }
   if content.starts_with("!") { :exclusion(range) } else { :entry(range) }
@@ -148,8 +147,6 @@ fn comment_start(line: [u8]) -> Size {
   claim result == comment_from(line, 0)
 
   for at, c in line {
-    invariant comment_from(line, 0) == comment_from(line, at)
-
     if c == '#' and (at == 0 or blanks.has(line[at - 1])) { return at }
   }
 

@@ -39,8 +39,8 @@ pub fn NumberSet.of(take spans: List<Span>) -> NumberSet {
   spans.sort_with((a, b) => a.first < b.first)
   var merged = List<Span>()
   for at, span in spans {
+    // No later span starts before the top one does, so only the top one can grow.
     invariant are_apart(merged)
-    invariant merged.size == 0 or (at > 0 and merged[merged.size - 1].first <= spans[at - 1].first)
     invariant every number: U128 {
       any_span_has(merged, number) == any_span_has(spans[..at], number)
     }
@@ -118,7 +118,6 @@ fn NumberSet.complement(self) -> NumberSet {
   for at, span in @spans {
     invariant start.value() == if at == 0 { 0 } else { @spans[at - 1].last.value() + 1 }
     invariant are_apart(gaps)
-    invariant every gap in gaps { gap.last.value() + 1 < start.value() }
     invariant every number: U128 {
       any_span_has(gaps, number) == (number < start and not @has(number))
     }

@@ -10,7 +10,6 @@ pub proof fn same_addresses_are_equal(a: AddressSet, b: AddressSet) {
   claim a == b
 
   numbers_are_addresses(a)
-  numbers_are_addresses(b)
   number_set.same_numbers_are_equal(a.numbers, b.numbers)
 }
 
@@ -105,8 +104,7 @@ proof fn steps_ascend(networks: [Network]) {
   if networks.size > 1 { steps_ascend(networks[..networks.size - 1]) }
 }
 
-// The mapped block, and the network that's twice its size.
-const mapped_network = Network.starting_at(Address.v6(mapped.first), 32)
+// ::fffe:0:0/95, which is the mapped block and its neighbor.
 const parent_network = Network.starting_at(Address.v6(neighbor.first), 33)
 
 proof fn whole_network_is_printed(set: AddressSet, network: Network) {
@@ -126,9 +124,7 @@ proof fn larger_network_has_neighbor(network: Network, address: Address) {
   require network.contains(address), is_mapped(address), not is_in_mapped_block(network)
   claim network.first <= Address.v6(neighbor.first)
 
-  if network.first >= mapped_network.first {
-    networks_nest(mapped_network, network)
-  } else if network.first >= parent_network.first {
+  if parent_network.first <= network.first < Address.v6(mapped.first) {
     networks_nest(Network.starting_at(Address.v6(neighbor.first), 32), network)
   }
 

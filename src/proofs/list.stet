@@ -1,14 +1,6 @@
 // Lemmas about how a list's lines are spelled.
 part of list
 
-proof fn nothing_is_spelled_empty() {
-  claim every range: Range { not spells("", range) }
-
-  prove every found: Address { not found.is_written_as("") } by {
-    if found.is_written_as("") { address.address_shape(found, "") }
-  }
-}
-
 // Whether the text has only what a network is written with, and so nothing that a list looks for.
 pub spec fn is_bare(text: [u8]) -> Bool {
   text.size > 0 and every c in text { '.' <= c <= 'f' }
@@ -38,7 +30,6 @@ pub proof fn network_is_a_line(network: Network, line: Str) {
   network_is_bare(network, line)
   no_comment(line, 0)
   prove content_of(line) == line
-  prove Notation.network(network).is_written_as(line)
   prove netaddr.parse(line) == :network(network)
   prove has_entry(line, Range.between(network.first, network.last()))
 }
@@ -64,14 +55,6 @@ proof fn joined_lines_split(lines: [[u8]]) {
 
   if lines.size > 1 {
     joined_lines_split(lines[1..])
-    join_from_front(lines)
     prove (lines[0] + "\n" + lines[1..].join("\n")).find_or_end('\n') == lines[0].size
   }
-}
-
-proof fn join_from_front(lines: [[u8]]) {
-  require lines.size > 1
-  claim lines.join("\n") == lines[0] + "\n" + lines[1..].join("\n")
-
-  if lines.size > 2 { join_from_front(lines[..lines.size - 1]) }
 }
