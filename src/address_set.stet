@@ -196,6 +196,8 @@ pub fn AddressSet.prefixes(self) -> List<Network> {
     if @has_all_of(other) and not is_in_mapped_block(other) { is_within_one(other, result) }
   }
 
+  claim terminates
+
   ranges = @ranges()
   networks = prefixes_of(ranges)
   prove every other: Network {
