@@ -1,7 +1,9 @@
 # Notes
 
 ## Open questions
-None.
+- Should a star be allowed before a number, as in `10.*.0.*` or `*.0.0.1`? The ticket for stars lets
+  any part be one, but those are short for masks with gaps, which SPEC.md and rule 2 refuse. So they're
+  refused, with that reason.
 
 ## Rules that must always hold
 1. A dotted number with a leading zero is refused, wherever it appears.
@@ -15,6 +17,8 @@ None.
 8. Sets with the same addresses are equal and print identically, however they were made, and that
    text reads back as the same set.
 9. A list never accepts an entry that's refused by itself.
+10. A network written with stars equals the same one written with its mask or its length, and prints
+    identically.
 
 ## Other rules
 - A label is a number if it starts with `0x`, or has digits and no letters. These are numeric, and
@@ -43,13 +47,24 @@ None.
 - `10.0.0.1/8` is refused as a network, since it may mean one machine or all of `10.0.0.0/8`.
   `Interface.parse` reads it, and keeps both meanings apart.
 - An inverted mask such as `0.0.0.255` counts as a mask with a gap. IPv6 networks take masks too.
-- A range has two whole addresses, in order. `10.0.0.1-9` and `10.0.0.*` are refused.
+- A range has two whole addresses, in order. `10.0.0.1-9` is refused.
 - A refusal describes the form that the punctuation suggests. So `http://example.com` is told that
   it's a bad IPv6 address, and `my-host:80:80` that it's a bad IPv4 one.
 - Only a mapped address, in `::ffff:0:0/96`, is printed with a dotted ending.
 - Outside a set, `::ffff:10.0.0.1` is an IPv6 address, and isn't `10.0.0.1`. So the `Network`
   `10.0.0.0/8` doesn't contain it until the caller has called `unmapped()`.
 - Outside a set, `::ffff:10.0.0.0/104` is an IPv6 network, and contains no IPv4 address.
+
+### Stars
+- An IPv4 network may be four parts with dots between them, each a number from 0 to 255 or a single
+  `*`, with at least one star. It's read wherever a network is, and prints with its prefix length.
+- That's short for an address and a mask. A star is 0 in both, and a number is itself in the address
+  and 255 in the mask. So rule 1 refuses `010.0.0.*`, and rule 2 refuses `10.*.0.*`.
+- A bad number has the reason that it has in an IPv4 address, even if the mask has a gap too.
+- It stands alone, with no slash, port, brackets or final dot. Stars are refused in an address, a
+  mask, an interface, a range, a host, an endpoint and anything IPv6.
+- Any other text with a star is refused as the form that it resembles. So `10.*` is told that it's a
+  bad IPv4 address, and `*` and `*.example.com` that they're bad host names.
 
 ### Lists
 - Lines are numbered from 1, and end with LF or CRLF, which the last may lack. One byte order mark at
