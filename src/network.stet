@@ -3,6 +3,7 @@ import ./address { Address, BitCount, address_shape }
 import ./digits
 import ./masks
 import ./problem { Problem }
+import ./stars
 
 // The addresses that begin with the same `prefix_length` bits, such as 10.0.0.0/8. Networks sort by
 // their first addresses, and then from the largest to the smallest.
@@ -34,6 +35,10 @@ internal fn Network.starting_at(first: Address, host_bit_count: BitCount) -> Net
 }
 
 pub spec fn Network.is_written_as(self, text: [u8]) -> Bool {
+  @is_written_with_slash_as(text) or @is_written_with_stars_as(text)
+}
+
+spec fn Network.is_written_with_slash_as(self, text: [u8]) -> Bool {
   (before, after) = text.cut('/')
   @first.is_written_as(before) and after is some(prefix) and @prefix_is_written_as(prefix)
 }
@@ -43,23 +48,49 @@ spec fn Network.prefix_is_written_as(self, text: [u8]) -> Bool {
   text == decimal(@prefix_length) or @mask().is_written_as(text)
 }
 
-// Reads 10.0.0.0/8 or 10.0.0.0/255.0.0.0. It refuses 10.0.0.1/8, which `Interface.parse` reads.
+// The prefix is whole bytes in plain decimal, and each byte after it is a star.
+spec fn Network.is_written_with_stars_as(self, text: [u8]) -> Bool {
+  a = decimal(@first.number.low / 0x100_0000)
+  b = decimal(@first.number.low / 0x1_0000 % 256)
+  c = decimal(@first.number.low / 0x100 % 256)
+  @first.family() == :v4 and match @prefix_length {
+    0 => text == "*.*.*.*"
+    8 => text == a + ".*.*.*"
+    16 => text == a + "." + b + ".*.*"
+    24 => text == a + "." + b + "." + c + ".*"
+    else => false
+  }
+}
+
+// Reads 10.0.0.0/8, 10.0.0.0/255.0.0.0 or 10.*.*.*. It refuses 10.0.0.1/8, which `Interface.parse`
+// reads.
 pub fn Network.parse(text: Str) -> Network fails Problem {
   claim terminates
   claim if succeeds { result.is_written_as(text) }
   claim every network: Network {
     if network.is_written_as(text) { succeeds and result == network }
   } by {
-    prove Interface { address: network.first, network }.is_written_as(text)
+    if network.is_written_with_slash_as(text) {
+      prove Interface { address: network.first, network }.is_written_as(text)
+    }
   }
 
-  claim if succeeds {
+  claim if succeeds and not result.is_written_with_stars_as(text) {
     Interface.parse(text) == Interface { address: result.first, network: result }
   }
 
+  if stars.is_pattern(text) { return read_stars(text) }
   Interface { address, network } = Interface.parse(text)
   if address != network.first { fail :host_bits_set }
   network
+}
+
+fn read_stars(text: Str) -> Network fails Problem {
+  stars.Masked { number, mask } = stars.read(text)
+
+  // A star before a number, as in 10.*.0.*, leaves a gap.
+  prefix_length = masks.prefix_length(Address.v4(mask)) else fail :mask_with_gap
+  Network { first: Address.v4(number), prefix_length }
 }
 
 pub fn Network.last(self) -> Address {

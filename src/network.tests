@@ -61,3 +61,43 @@ test "every length reads back, as a number and as a mask" (address: Address) {
     expect Interface.parse(interface.text()) == interface
   }
 }
+
+test "stars stand for a network's last bytes" {
+  (starred, canonical) = each(
+    ("192.168.1.*", "192.168.1.0/24"),
+    ("172.16.*.*", "172.16.0.0/16"),
+    ("10.*.*.*", "10.0.0.0/8"),
+    ("10.0.0.*", "10.0.0.0/24"),
+    ("0.*.*.*", "0.0.0.0/8"),
+    ("*.*.*.*", "0.0.0.0/0"),
+    ("255.255.255.*", "255.255.255.0/24"),
+  )
+
+  expect Network.parse(starred) == Network.parse(canonical)
+  expect Network.parse(starred).text() == canonical
+}
+
+test "a network with stars holds both of its ends, and nothing beyond them" {
+  network = Network.parse("192.168.1.*")
+  expect network.contains(at(each("192.168.1.0", "192.168.1.255")))
+  expect not network.contains(at(each("192.168.0.255", "192.168.2.0")))
+}
+
+test "a star before a number is a mask with a gap" {
+  expect Network.parse(
+    each("10.*.0.*", "10.*.1.*", "10.0.*.0", "10.*.*.1", "*.0.0.0", "*.*.*.0", "*.*.*.255")
+  ) fails :mask_with_gap
+}
+
+test "the numbers beside stars are read as in an address" {
+  expect Network.parse(each("010.0.0.*", "10.00.*.*", "10.0.01.*", "*.01.*.*")) fails :leading_zero
+  expect Network.parse(
+    each("256.*.*.*", "10.0.256.*", "*.256.*.*", "10.18446744073709551617.*.*", "+1.*.*.*")
+  ) fails :bad_ipv4
+}
+
+test "stars need exactly four parts, each a number or one star" {
+  expect Network.parse(
+    each("*", "10.*", "10.0.*", "10.0.0.0.*", "10.0.0.1*", "10.0.0.**", "10.0.0.*.", "10..*.*")
+  ) fails :bad_ipv4
+}
