@@ -15,6 +15,7 @@ import ./src/list
 import ./src/network
 import ./src/problem
 import ./src/range
+import ./src/stars
 
 pub type BitCount = address.BitCount
 
@@ -73,7 +74,7 @@ pub fn parse(text: Str) -> Notation fails Problem {
   }
 
   // The punctuation alone picks the form, so a text that's wrong for it is never tried as another.
-  if text.has('/') { return :network(Network.parse(text)) }
+  if text.has('/') or stars.is_pattern(text) { return :network(Network.parse(text)) }
   if has_port(text) { return :endpoint(Endpoint.parse(text)) }
   if is_range(text) { return :range(Range.parse(text)) }
   match Host.parse(text) {

@@ -109,3 +109,77 @@ test "a configuration file's fields are read as strictly, and written canonicall
     `{"listen":"[::]:80","allow":["010.0.0.1"],"office":"10.0.0.0/8"}`
   ) fails _
 }
+
+test "a text with stars is worked out to be a network" {
+  text = each("192.168.1.*", "172.16.*.*", "10.*.*.*", "10.0.0.*", "0.*.*.*", "*.*.*.*")
+  expect parse(text) == :network(Network.parse(text))
+}
+
+test "a JSON field may have stars, and is written without them" {
+  settings =
+    json.decode<Settings>(`{"listen":"a:80","allow":["192.168.1.*"],"office":"192.168.1.*"}`)
+  expect settings.allow == [:network(settings.office)]
+  expect json.encode(settings)
+    == `{"listen":"a:80","allow":["192.168.1.0/24"],"office":"192.168.1.0/24"}`
+}
+
+fn answer_to(text: Str) -> Text {
+  parse(text).text() catch problem { "refused: {problem}" }
+}
+
+test "stars get the same answer as the address and the mask that they're short for" {
+  parts: List<Str> = ["*", "0", "10", "255", "256", "01"]
+  for a in parts {
+    for b in parts {
+      for c in parts {
+        for d in parts {
+          text = "{a}.{b}.{c}.{d}"
+          if not text.has('*') { continue }
+          mask = [a, b, c, d].map(part => if part == "*" { "0" } else { "255" }).join(".")
+          expect answer_to(text) == answer_to("{text.replace("*", "0")}/{mask}")
+        }
+      }
+    }
+  }
+}
+
+test "a star anywhere else is refused, by itself and in a list" {
+  text = each(
+    "*",
+    "10.*",
+    "10.0.*",
+    "10.0.0.0.*",
+    "10.0.0.1*",
+    "10.0.0.**",
+    "10.0.0.*.",
+    "10.*.0.*",
+    "10.0.0.*/24",
+    "10.0.0.0/255.255.255.*",
+    "10.0.0.*:80",
+    "[10.0.0.*]",
+    "10.0.0.*-10.0.1.*",
+    "::ffff:10.0.0.*",
+    "2001:db8::*",
+  )
+
+  expect parse(text) fails _
+  expect Network.parse(text) fails _
+  expect AddressSet.parse(each("", "!") + text) fails _
+}
+
+test "only a network may have stars" {
+  text = each("192.168.1.*", "*.*.*.*")
+  expect Address.parse(text) fails :bad_ipv4
+  expect Interface.parse(text) fails :bad_ipv4
+  expect Range.parse(text) fails :bad_ipv4
+  expect Host.parse(text) fails _
+  expect HostName.parse(text) fails :bad_host_name
+  expect Endpoint.parse(text, default_port: 80) fails _
+}
+
+test "a bad text with a star is refused as the form that it resembles" {
+  expect parse(each("10.256.*.*", "*.256.*.*", "10.*")) fails :bad_ipv4
+  expect parse(
+    each("*.example.com", "*.163.com", "*.*.example.com", "*.my-db.example.*", "*", "*.*", "*.*.*.")
+  ) fails :bad_host_name
+}

@@ -34,6 +34,15 @@ test "a list has comments, blank lines, overlaps and exclusions, in any order" {
   expect AddressSet.parse("\u{feff}" + lines.reversed().join("\r\n") + each("", "\r\n")) == set
 }
 
+test "entries and exclusions may have stars" {
+  set = set_of(["10.1.2.*", "10.1.3.*  # annex", "10.2.0.0/22", "!10.2.1.*"])
+  expect set.listing() == "10.1.2.0/23 10.2.0.0/24 10.2.2.0/23"
+  expect set.holds("::ffff:10.1.3.9")
+  expect not set.holds("10.2.1.9")
+  expect set_of(["10.0.0.1", "::1", "!*.*.*.*"]).listing() == "::1/128"
+  expect reasons("10.*.0.*\n!010.*.*.*") == [(1, :mask_with_gap), (2, :leading_zero)]
+}
+
 test "everything but one network" {
   set = set_of(["!10.0.0.0/8", "::/0", "0.0.0.0/0"])
   expect set.listing()
