@@ -45,7 +45,7 @@ def random_entry():
         f"{start}/{spell(network.netmask)}",
         f"{spell(a)}-{spell(b)}",
     ])
-    return damage(entry, "0019afx.:-/ +")
+    return damage(entry, "0019afx.:-/ +*")
 
 
 def random_host_entry():
@@ -57,7 +57,12 @@ def random_host_entry():
         ".".join(rng.choices(labels, k=rng.randint(1, 6))) + rng.choice(["", "."]),
     ])
     port = rng.choice([0, 80, 65535, 65536, rng.getrandbits(16)])
-    return damage(rng.choice([host, f"{host}:{port}"]), "0019aX.:-_[] +")
+    return damage(rng.choice([host, f"{host}:{port}"]), "0019aX.:-_[] +*")
+
+
+def random_starred_entry():
+    parts = [rng.choice([part, "*"]) for part in str(random_address(32)).split(".")]
+    return damage(".".join(parts), "0019x.:-/ *")
 
 
 def label_arrangements():
@@ -87,8 +92,17 @@ def prefix_length(text, start):
     return bits.count("1")
 
 
+def without_stars(entry):
+    """Returns the address and the mask that stars are short for, or any other entry as it is."""
+    if "*" not in entry or not re.fullmatch(r"([0-9]+|\*)(\.([0-9]+|\*)){3}", entry):
+        return entry
+    mask = ".".join("0" if part == "*" else "255" for part in entry.split("."))
+    return f"{entry.replace('*', '0')}/{mask}"
+
+
 def expected_numeric(entry):
     """Returns the demo's line for an address, a network or a range, and otherwise None."""
+    entry = without_stars(entry)
     try:
         if "/" in entry:
             before, after = entry.split("/")
@@ -169,6 +183,7 @@ def describe(demo, entries):
 def check_entries(demo):
     entries = [random_entry() for _ in range(60_000)]
     entries += [random_host_entry() for _ in range(40_000)]
+    entries += [random_starred_entry() for _ in range(20_000)]
     entries += label_arrangements()
     counts = collections.Counter()
     for entry, line in zip(entries, describe(demo, entries)):
@@ -185,8 +200,9 @@ def check_entries(demo):
 
 
 def check_huge_entries(demo):
-    units = ["1", "0", "a", "1.", "a.", "1:", ":", "-", "/", "[", "]:", "1-"]
-    entries = [start + unit * 2_000_000 for start in ["", "::", "::/", "a:"] for unit in units]
+    units = ["1", "0", "a", "1.", "a.", "1:", ":", "-", "/", "[", "]:", "1-", "*", "*."]
+    starts = ["", "::", "::/", "a:", "*.*.*."]
+    entries = [start + unit * 2_000_000 for start in starts for unit in units]
     for entry, line in zip(entries, describe(demo, entries)):
         assert line.startswith("refused: "), (entry[:20], line[:80])
 

@@ -39,6 +39,10 @@ def dotted(number):
     return f"{number >> 24}.{number >> 16 & 255}.{number >> 8 & 255}.{number & 255}"
 
 
+def starred(number, star_count):
+    return ".".join(dotted(number).split(".")[:-star_count] + ["*"] * star_count)
+
+
 def random_number(bits):
     return (rng.choice(LANDMARKS[bits]) + rng.choice([-3, -2, -1, -1, 0, 0, 1, 2])) % (1 << bits)
 
@@ -48,12 +52,15 @@ def random_entry():
     bits = rng.choice([32, 128, 128])
     spell = FAMILIES[bits]
     first, last = sorted([random_number(bits), random_number(bits)])
-    host_bits = rng.choice([0, 1, 2, 31, 32, min(33, bits), bits])
+    host_bits = rng.choice([0, 1, 2, 8, 16, 24, 31, 32, min(33, bits), bits])
     start = first >> host_bits << host_bits
+    network = f"{spell(start)}/{bits - host_bits}"
+    if bits == 32 and host_bits in [8, 16, 24, 32]:
+        network = rng.choice([network, starred(start, host_bits // 8)])
     text, first, last = rng.choice([
         (f"{spell(first)}", first, first),
         (f"{spell(first)}-{spell(last)}", first, last),
-        (f"{spell(start)}/{bits - host_bits}", start, start + (1 << host_bits) - 1),
+        (network, start, start + (1 << host_bits) - 1),
     ])
     if (first, last) == (MAPPED[0], MAPPED[-1]):
         return random_entry()
@@ -155,6 +162,9 @@ def check_huge_lists():
     networks = [f"2001:{1 + i // 1024:x}:{1 + i % 1024:x}:1::/64" for i in range(MILLION)]
     scattered = save("scattered", shuffled(networks))
     assert run("union", scattered, scattered) == "\n".join(networks)
+
+    stars = save("stars", shuffled(starred((16 << 24) + (i << 8), 1) for i in range(MILLION)))
+    assert run("show", stars) == "16.0.0.0/4"
 
     refusal = run("show", save("names", ["a.com"] * MILLION), code=1).split("\n")
     assert refusal == [f"line {i + 1}: a list takes no host names or ports" for i in range(MILLION)]
