@@ -70,6 +70,7 @@ pub fn Network.parse(text: Str) -> Network fails Problem {
   claim every network: Network {
     if network.is_written_as(text) { succeeds and result == network }
   } by {
+    network_shape(network, text)
     if network.is_written_with_slash_as(text) {
       prove Interface { address: network.first, network }.is_written_as(text)
     }
@@ -86,6 +87,15 @@ pub fn Network.parse(text: Str) -> Network fails Problem {
 }
 
 fn read_stars(text: Str) -> Network fails Problem {
+  proved require text.has('*')
+
+  claim if succeeds { result.is_written_with_stars_as(text) }
+  claim every network: Network {
+    if network.is_written_with_stars_as(text) { succeeds and result == network }
+  } by {
+    if network.is_written_with_stars_as(text) { stars_spell_address_and_mask(network, text) }
+  }
+
   stars.Masked { number, mask } = stars.read(text)
 
   // A star before a number, as in 10.*.0.*, leaves a gap.
@@ -217,6 +227,32 @@ pub Interface is Shown, FromText {
 
     Interface.parse(text) catch _ { none }
   }
+}
+
+// Every network has one of the marks that `netaddr.parse` looks for.
+pub proof fn network_shape(network: Network, text: [u8]) {
+  require network.is_written_as(text)
+
+  claim if network.is_written_with_stars_as(text) {
+    stars.has_pattern_marks(text)
+  } else {
+    text.has('/') and not text.has('*')
+  }
+
+  if network.is_written_with_slash_as(text) {
+    (before, after) = text.cut('/')
+    prefix = after else return
+    address_shape(network.first, before)
+    if network.mask().is_written_as(prefix) { address_shape(network.mask(), prefix) }
+  }
+}
+
+proof fn stars_spell_address_and_mask(network: Network, text: [u8]) {
+  require network.is_written_with_stars_as(text)
+
+  spec number = u32(network.first.number.low)
+  spec mask = u32(network.mask().number.low)
+  claim stars.Masked { number, mask }.is_written_as(text)
 }
 
 proof fn only_network_of_its_length(a: Network, b: Network, address: Address) {

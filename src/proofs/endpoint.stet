@@ -5,7 +5,7 @@ part of endpoint
 pub proof fn host_shape(host: Host, text: [u8]) {
   require host.is_written_as(text)
 
-  claim not text.has('/')
+  claim not text.has('/') and not text.has('*')
   claim match host {
     :name(_) => not text.has(':')
       and not text.has('[')

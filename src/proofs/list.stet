@@ -3,7 +3,7 @@ part of list
 
 // Whether the text has only what a network is written with, and so nothing that a list looks for.
 pub spec fn is_bare(text: [u8]) -> Bool {
-  text.size > 0 and every c in text { '.' <= c <= 'f' }
+  text.size > 0 and every c in text { '.' <= c <= 'f' or c == '*' }
 }
 
 pub proof fn network_is_bare(network: Network, text: [u8]) {

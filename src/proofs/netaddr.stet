@@ -1,6 +1,8 @@
 // Shows that each form has the punctuation that `parse` looks for, and that no other form does.
 part of netaddr
 
+spec fn has_network_marks(text: [u8]) -> Bool { text.has('/') or stars.has_pattern_marks(text) }
+
 spec fn has_port_marks(text: [u8]) -> Bool {
   if text.starts_with("[") { text.contains("]:") } else { text.count_of(':') == 1 }
 }
@@ -13,13 +15,15 @@ spec fn has_range_marks(text: [u8]) -> Bool {
 proof fn punctuation_shows_form(notation: Notation, text: [u8]) {
   require notation.is_written_as(text)
 
-  claim text.has('/') == (notation is :network(_))
-  claim text.has('/') or has_port_marks(text) == (notation is :endpoint(_))
-  claim text.has('/') or has_port_marks(text) or has_range_marks(text) == (notation is :range(_))
+  claim has_network_marks(text) == (notation is :network(_))
+  claim has_network_marks(text) or has_port_marks(text) == (notation is :endpoint(_))
+  claim has_network_marks(text)
+    or has_port_marks(text)
+    or has_range_marks(text) == (notation is :range(_))
 
   match notation {
     :address(value) => endpoint.host_shape(:address(value), text)
-    :network(_) => {}
+    :network(value) => network.network_shape(value, text)
     :range(value) => range_punctuation(value, text)
     :name(value) => endpoint.host_shape(:name(value), text)
     :endpoint(value) => endpoint_punctuation(value, text)
@@ -29,7 +33,8 @@ proof fn punctuation_shows_form(notation: Notation, text: [u8]) {
 proof fn range_punctuation(value: Range, text: [u8]) {
   require value.is_written_as(text)
 
-  claim not text.has('/') and not has_port_marks(text) and has_range_marks(text)
+  claim not text.has('/') and not text.has('*')
+  claim not has_port_marks(text) and has_range_marks(text)
 
   (before, after) = text.cut('-')
   end = after else return
@@ -43,7 +48,7 @@ proof fn range_punctuation(value: Range, text: [u8]) {
 proof fn endpoint_punctuation(value: Endpoint, text: [u8]) {
   require value.is_written_as(text, default_port: none)
 
-  claim not text.has('/') and has_port_marks(text)
+  claim not text.has('/') and not text.has('*') and has_port_marks(text)
 
   host = text.strip_suffix(":" + decimal(value.port)) else return
   endpoint.host_shape(value.host, host)
