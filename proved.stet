@@ -2,8 +2,11 @@
 import ./netaddr {
   Address, AddressSet, Endpoint, Host, HostName, Interface, Network, Notation, Range,
 }
+import ./src/address { address_shape }
 import ./src/address_set
+import ./src/endpoint { host_shape }
 import ./src/host_name
+import ./src/ipv4
 import ./src/list
 
 pub proof fn an_address_reads_back(address: Address) {
@@ -47,6 +50,137 @@ pub proof fn only_equal_notations_print_alike(a: Notation, b: Notation) {
   // As above, one text can't read back as two different values.
   a_notation_reads_back(a)
   a_notation_reads_back(b)
+}
+
+// Each part is a number, or none for a star. Both texts are the same network, or both are refused.
+pub proof fn stars_are_short_for_an_address_and_a_mask(parts: [u8?; 4], starred: Str, masked: Str) {
+  require is_starred(starred, parts),
+    masked == ipv4.dotted(number_of(parts)) + "/" + ipv4.dotted(mask_of(parts))
+
+  claim if Network.parse(masked) returns network {
+    Network.parse(starred) == network and Network.parse(starred).text() == network.text()
+  } else {
+    Network.parse(starred) fails _
+  }
+
+  prove every network: Network {
+    network.is_written_as(starred) == network.is_written_as(masked)
+  } by {
+    starred_text_spells(network, parts, starred)
+    masked_text_spells(network, parts, masked)
+  }
+}
+
+// Stars never let in an address that differs from one of the numbers, or leave out any other.
+pub proof fn stars_hold_just_the_addresses_that_match(
+  parts: [u8?; 4],
+  text: Str,
+  address: Address,
+) {
+  require is_starred(text, parts)
+
+  claim if Network.parse(text) returns network {
+    network.contains(address)
+      == (address.family() == :v4
+        and every i in 0..4 { parts[i] is none or parts[i] == address.bytes()[i] })
+  }
+
+  if Network.parse(text) returns network { starred_text_spells(network, parts, text) }
+}
+
+proof fn starred_text_spells(network: Network, parts: [u8?; 4], text: [u8]) {
+  require is_starred(text, parts)
+
+  claim network.is_written_as(text) == stands_for(parts, network)
+
+  prove not text.has('/')
+}
+
+proof fn masked_text_spells(network: Network, parts: [u8?; 4], text: [u8]) {
+  require text == ipv4.dotted(number_of(parts)) + "/" + ipv4.dotted(mask_of(parts))
+
+  claim network.is_written_as(text) == stands_for(parts, network)
+
+  (before, after) = (ipv4.dotted(number_of(parts)), ipv4.dotted(mask_of(parts)))
+  prove text.cut('/').0 == before and text.cut('/').1 == some(after)
+  dotted_text_spells(network.first, number_of(parts))
+  dotted_text_spells(network.mask(), mask_of(parts))
+}
+
+proof fn dotted_text_spells(address: Address, number: u32) {
+  claim address.is_written_as(ipv4.dotted(number)) == (address == Address.v4(number))
+
+  if address.is_written_as(ipv4.dotted(number)) {
+    address_shape(address, ipv4.dotted(number))
+    prove ipv4.read(ipv4.dotted(number)) == number
+  }
+}
+
+spec fn stands_for(parts: [u8?; 4], network: Network) -> Bool {
+  network.first == Address.v4(number_of(parts)) and network.mask() == Address.v4(mask_of(parts))
+}
+
+spec fn number_of(parts: [u8?; 4]) -> u32 {
+  from_bytes(parts[0] else 0, parts[1] else 0, parts[2] else 0, parts[3] else 0)
+}
+
+spec fn mask_of(parts: [u8?; 4]) -> u32 {
+  from_bytes(mask_byte(parts[0]), mask_byte(parts[1]), mask_byte(parts[2]), mask_byte(parts[3]))
+}
+
+spec fn mask_byte(part: u8?) -> u8 {
+  if part is none { 0 } else { 255 }
+}
+
+spec fn from_bytes(a: u8, b: u8, c: u8, d: u8) -> u32 {
+  u32(a) * 0x100_0000 + u32(b) * 0x1_0000 + u32(c) * 0x100 + u32(d)
+}
+
+spec fn is_starred(text: [u8], parts: [u8?; 4]) -> Bool {
+  (any part in parts { part is none })
+    and text == dotted(
+      starred_part(parts[0]),
+      starred_part(parts[1]),
+      starred_part(parts[2]),
+      starred_part(parts[3]),
+    )
+}
+
+spec fn starred_part(part: u8?) -> [u8] {
+  if part is some(number) { decimal(number) } else { "*" }
+}
+
+spec fn dotted(a: [u8], b: [u8], c: [u8], d: [u8]) -> [u8] { a + "." + b + "." + c + "." + d }
+
+pub proof fn only_a_network_has_stars(text: Str, default_port: u16?) {
+  require text.has('*')
+
+  claim Address.parse(text) fails _
+  claim Interface.parse(text) fails _
+  claim Range.parse(text) fails _
+  claim HostName.parse(text) fails _
+  claim Host.parse(text) fails _
+  claim Endpoint.parse(text, default_port) fails _
+
+  if Address.parse(text) returns address { address_shape(address, text) }
+  if Interface.parse(text) returns interface and text.cut('/').1 is some(prefix) {
+    address_shape(interface.address, text.cut('/').0)
+    if interface.network.mask().is_written_as(prefix) {
+      address_shape(interface.network.mask(), prefix)
+    }
+  }
+
+  if Range.parse(text) returns range and text.cut('-').1 is some(end) {
+    address_shape(range.first, text.cut('-').0)
+    address_shape(range.last, end)
+  }
+
+  if Host.parse(text) returns host { host_shape(host, text) }
+  if Endpoint.parse(text, default_port) returns endpoint
+      and text.strip_suffix(":" + decimal(endpoint.port)) is some(front)
+      and endpoint.host.is_written_as(front) {
+    host_shape(endpoint.host, front)
+  }
 }
 
 // No name is spelled like an IPv4 address with placeholders for some of its parts. Every parser
