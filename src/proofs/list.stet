@@ -53,8 +53,5 @@ proof fn joined_lines_split(lines: [[u8]]) {
   require every line in lines { is_bare(line) }
   claim lines.join("\n").line_list() == lines
 
-  if lines.size > 1 {
-    joined_lines_split(lines[1..])
-    prove (lines[0] + "\n" + lines[1..].join("\n")).find_or_end('\n') == lines[0].size
-  }
+  if lines.size > 1 { joined_lines_split(lines[1..]) }
 }
