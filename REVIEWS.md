@@ -43,3 +43,72 @@ These all follow NOTES.md, so they aren't bugs. But each was seen, and could hur
    try its search domains.
 
 NOTES.md's open question stands: `10.*.0.*` is refused as a mask with a gap, which agrees with SPEC.md.
+
+## 2027-01-07, a second look, at 523a821
+**One bug was found.** No wrong answer was.
+
+### Bug: a program that only reads addresses, hosts or endpoints can't be released
+**Input.** In a new project (`stet new DIR tool`, with its samples removed), run
+`stet add PATH/TO/netaddr net/netaddr`, and make this src/main.stet:
+
+```stet
+import net/netaddr { Address }
+
+fn main() { Console.print(Address.parse("10.0.0.1").text()) }
+```
+
+Then run `stet needs src/main.stet --fix` and `stet release`.
+
+**The right answer** is a release. SPEC.md asks for a package that other programs import, and README.md
+says that each type has its own `parse`.
+
+**What happened.** `stet run` prints `10.0.0.1`, and `stet build` passes. But the release fails every
+time, and `stet prove --thorough` names the same claim:
+
+```text
+deps/net.netaddr/src/network.stet:151: not proved: the prover wasn't run on it, because it assumes a claim that isn't confirmed
+The release wasn't built.
+release: FAILED: the claim at deps/net.netaddr/src/network.stet:151 isn't proved.
+```
+
+- It also fails if the program only prints the answer of `Endpoint.parse`, `Host.parse`,
+  `HostName.parse`, `Range.parse`, `parse_port` or `Address.v4`.
+- It passes with `netaddr.parse`, `Network.parse`, `Interface.parse`, `AddressSet.parse` or
+  `Range.prefixes`, and so both of README.md's examples are released.
+- `stet prove deps` passes, and doesn't help. The package's own `stet release` passes too.
+- The package at 01175cd, before sets and stars, fails in the same way. Whether the fault is the
+  package's or the toolchain's wasn't settled.
+
+### What else was tried
+- **Each type's own `parse`,** with and without a default port: 1,185,000 texts against C's `inet_pton`
+  and a fresh model of NOTES.md. They had every sequence of up to five of 16 pieces, every mask with
+  each bit flipped, every ASCII character at each place in 11 entries, numbers past 64 bits, and names
+  at the limits of DNS. Optimized and development builds agreed, and so did an entry's reason by itself
+  and in a list. About 130 more texts were read by eye.
+- **Other formats:** CSV, the binary format with each byte damaged in every way, JSON of the wrong
+  shape, and JSON keys that spell one value twice. Also sorting, and a set as a constant.
+- **The demos:** a list piped back in, linked, missing, cut short, in Latin-1 and in UTF-16.
+- **Size:** a million unaligned ranges, a million with the same start, sawtooth and rise-and-fall
+  orders, and a million scattered IPv6 exclusions. Reading and combining took under half a second.
+- JavaScript and Wasm builds weren't tried.
+
+### For the owner to decide
+Each of these was seen, and could hurt a user. None breaks a rule.
+
+1. **A caller can't rely on "no call panics" or "always finishes" in its own proofs.** With
+   `must not panic` at the top, neither of README.md's examples can be released, because of unproved
+   guards such as src/address.stet:103 and src/address_set.stet:124. With `must terminate`, both are
+   refused for the loop at src/range.stet:82. No panic or hang was seen, and
+   `must only panic explicitly` works. Should such callers be able to use the package?
+2. **Adding to a set one address at a time is quadratic.** `union` is the only way to add to a set, as
+   a list of bans would. 10,000 addresses took 0.4 s that way and 100,000 took 76 s, against 0.05 s as
+   one list. Should there be an `add`, or a warning in README.md?
+3. **A set's text can be 80 times the size of its list.** `::/0` and a million scattered exclusions, in
+   41 MB, have 104 million prefixes. The text was 3.2 GB and took 17 s, and the run peaked at 9.5 GB of
+   memory. Those are the fewest prefixes, but text is the only form that a set has for saving.
+4. **Exclusions in a file of their own do nothing.** The list `!10.0.0.1` is the empty set, so
+   `10.0.0.0/8` less that list is still all of `10.0.0.0/8`. Joining the two files loses it too, if the
+   first ends in a comment with no line end. Should a list of only exclusions be refused?
+5. **Only mapped addresses count as IPv4.** The list `0.0.0.0/0`, `::/0`, `!127.0.0.0/8`, `!::1` contains
+   `::127.0.0.1`, `64:ff9b::7f00:1` and `2002:7f00:1::`. A caller that filters outgoing connections has
+   to exclude those blocks itself, and README.md doesn't say so.
