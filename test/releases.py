@@ -3,20 +3,52 @@
 import concurrent.futures
 import os
 import pathlib
+import re
 import shutil
 import subprocess
 import tempfile
 
-# Each of these values is all that its program makes, and is followed by what it prints.
-VALUES = {
-    'netaddr.Address.parse("10.0.0.1")': "10.0.0.1",
-    "netaddr.Address.v4(1)": "0.0.0.1",
-    'netaddr.Host.parse("[::1]")': "::1",
-    'netaddr.HostName.parse("Example.com")': "example.com",
-    'netaddr.Endpoint.parse("[::1]:80")': "[::1]:80",
-    'netaddr.Range.parse("10.0.0.1-10.0.0.9")': "10.0.0.1-10.0.0.9",
-    'netaddr.parse_port("8080")': "8080",
-}
+ONE = "Address.v4(1)"
+NETWORK = f"(Network.containing({ONE}, 8) else return)"
+RANGE = f"Range.new({ONE}, {ONE})"
+SET = f"AddressSet.of(addresses: [{ONE}])"
+
+# A release only proves what its program reaches, so each part gets a program that reaches little
+# else. Each row has the part, the one value that its program makes, and what that prints.
+PARTS = [
+    ("parse", 'netaddr.parse("10.*.*.*")', "10.0.0.0/8"),
+    ("parse_port", 'netaddr.parse_port("8080")', "8080"),
+    ("Address.parse", 'Address.parse("10.0.0.1")', "10.0.0.1"),
+    ("Address.v4", ONE, "0.0.0.1"),
+    ("Address.v6", f"Address.v6({ONE}.number)", "::1"),
+    ("Address.from_bytes", "Address.from_bytes([1, 2, 3, 4]) else return", "1.2.3.4"),
+    ("Address.bytes", f"{ONE}.bytes().size", "4"),
+    ("Address.family", f"{ONE}.family().bits", "32"),
+    ("Address.unmapped", f"{ONE}.unmapped()", "0.0.0.1"),
+    ("Host.parse", 'Host.parse("[::1]")', "::1"),
+    ("HostName.parse", 'HostName.parse("Example.com")', "example.com"),
+    ("Endpoint.parse", 'Endpoint.parse("[::1]:80")', "[::1]:80"),
+    ("Interface.parse", 'Interface.parse("10.0.0.1/8")', "10.0.0.1/8"),
+    ("Network.parse", 'Network.parse("10.0.0.0/255.0.0.0")', "10.0.0.0/8"),
+    ("Network.containing", NETWORK, "0.0.0.0/8"),
+    ("Network.last", f"{NETWORK}.last()", "0.255.255.255"),
+    ("Network.mask", f"{NETWORK}.mask()", "255.0.0.0"),
+    ("Network.contains", f"{NETWORK}.contains({ONE})", "true"),
+    ("Range.parse", 'Range.parse("10.0.0.1-10.0.0.9")', "10.0.0.1-10.0.0.9"),
+    ("Range.new", RANGE, "0.0.0.1-0.0.0.1"),
+    ("Range.contains", f"{RANGE}.contains({ONE})", "true"),
+    ("Range.prefixes", f"{RANGE}.prefixes()", "[0.0.0.1/32]"),
+    ("AddressSet.parse", 'AddressSet.parse("::1").is_empty()', "false"),
+    ("AddressSet.of", SET, "0.0.0.1/32"),
+    ("AddressSet.is_empty", "AddressSet.of().is_empty()", "true"),
+    ("AddressSet.contains", f"{SET}.contains({ONE})", "true"),
+    ("AddressSet.contains_all", f"{SET}.contains_all({SET})", "true"),
+    ("AddressSet.union", f"{SET}.union({SET}).is_empty()", "false"),
+    ("AddressSet.intersection", f"{SET}.intersection({SET}).is_empty()", "false"),
+    ("AddressSet.difference", f"{SET}.difference({SET}).is_empty()", "true"),
+    ("AddressSet.prefixes", f"{SET}.prefixes()", "[0.0.0.1/32]"),
+    ("no function at all", "Problem.bad_port.name", "bad_port"),
+]
 
 
 def run(*command, folder):
@@ -26,7 +58,9 @@ def run(*command, folder):
 
 
 def program_for(value):
-    return f'import net/netaddr\n\nfn main() {{ Console.print("{{{value}}}") }}\n'
+    types = ", ".join(sorted(set(re.findall(r"\b(?<!\")[A-Z]\w+", value))))
+    imports = f"import net/netaddr {{ {types} }}" if types else "import net/netaddr"
+    return f'{imports}\n\nfn main() {{\n  value = {value}\n  Console.print("{{value}}")\n}}\n'
 
 
 def fault_in(program, output):
@@ -50,8 +84,16 @@ def check_programs(cases):
     assert not faults, "\n".join([*faults, f"{len(faults)} of {len(cases)} programs failed"])
 
 
+def check_no_part_is_left_out():
+    interface = run("stet", "doc", "netaddr.stet", "--quiet", folder=".")
+    functions = set(re.findall(r"^pub fn ([\w.]+)", interface, re.MULTILINE))
+    left_out = functions - {part for part, _, _ in PARTS}
+    assert "parse" in functions and not left_out, f"PARTS needs a row for {left_out}"
+
+
+check_no_part_is_left_out()
 with tempfile.TemporaryDirectory() as folder:
     starter = f"{folder}/starter"
     run("stet", "new", starter, "tool", "empty", folder=folder)
     run("stet", "add", os.getcwd(), "net/netaddr", folder=starter)
-    check_programs([(program_for(value), f"{text}\n") for value, text in VALUES.items()])
+    check_programs([(program_for(value), f"{text}\n") for _, value, text in PARTS])
