@@ -19,6 +19,7 @@
 9. A list never accepts an entry that's refused by itself.
 10. A network written with stars equals the same one written with its mask or its length, and prints
     identically.
+11. A program can be released whichever part of the package it uses.
 
 ## Other rules
 - A label is a number if it starts with `0x`, or has digits and no letters. These are numeric, and

@@ -70,7 +70,9 @@ pub fn Address.family(self) -> Family {
 
 // The other modules work out addresses with this. The number has to fit the family.
 internal fn Address.with_number(self, number: U128) -> Address {
-  proved require @is_v6 or (number.high == 0 and number.low <= 0xffff_ffff)
+  // `Interface`'s claim leads here. With a `proved require`, a program that never calls this
+  // couldn't prove that claim, and so couldn't be released.
+  require @is_v6 or (number.high == 0 and number.low <= 0xffff_ffff)
 
   Address { ..self, number }
 }
