@@ -94,9 +94,23 @@ test "a CR is only allowed just before an LF" {
     == [(1, :stray_carriage_return)]
 }
 
+const other_line_ends = ["\u{2028}", "\u{2029}", "\u{85}", "\u{c}", "\u{b}"]
+
+test "a comment can't hide an exclusion behind another kind of line end" {
+  expect reasons("10.0.0.0/24\n# guests{each(other_line_ends)}!10.0.0.1") == [(2, :stray_line_end)]
+  expect set_of(["10.0.0.0/24", "# Åsa… 办公室"]).listing() == "10.0.0.0/24"
+}
+
+test "another kind of line end is the reason whatever else is wrong, apart from a stray CR" {
+  end = each(other_line_ends)
+  expect reasons(each("_", "010.0.0.1_", "::1_", "::1_# why", "! _", "_::1\r\n").replace("_", end))
+    == [(1, :stray_line_end)]
+  expect reasons(each("#{end}\r#", "#\r{end}")) == [(1, :stray_carriage_return)]
+}
+
 test "only spaces and tabs are ignored, and only the first byte order mark" {
   expect AddressSet.parse(each("\u{feff}", " \t\n\n", "\t#é", "\u{feff}#")).is_empty()
-  expect reasons("::1{each("\u{c}", "\u{b}", "\u{a0}", "\u{0}", "\u{c}# why")}") == [(1, :bad_ipv6)]
+  expect reasons("::1{each("\u{a0}", "\u{0}", "\u{a0}# why")}") == [(1, :bad_ipv6)]
   expect reasons("\u{feff}\u{feff}::1\n\u{feff}::1") == [(1, :bad_ipv6), (2, :bad_ipv6)]
 }
 

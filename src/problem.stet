@@ -22,6 +22,7 @@ pub table Problem       | message: Str {
   name_or_port_in_list  | "a list takes no host names or ports"
   whole_mapped_block    | "the whole block of mapped addresses may or may not mean all of IPv4"
   stray_carriage_return | "a line ends with LF or CRLF, and can't have any other CR"
+  stray_line_end        | "only LF or CRLF ends a line, and not a form feed, a vertical tab or a Unicode line end"
 }
 
 pub Problem is Shown {
