@@ -20,6 +20,7 @@
 10. A network written with stars equals the same one written with its mask or its length, and prints
     identically.
 11. A program can be released whichever part of the package it uses.
+12. An accepted list has no line end but LF or CRLF.
 
 ## Other rules
 - A label is a number if it starts with `0x`, or has digits and no letters. These are numeric, and

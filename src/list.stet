@@ -77,9 +77,17 @@ spec fn stands_for(notation: Notation, range: Range) -> Bool {
 }
 
 pub spec fn is_good(line: [u8]) -> Bool {
-  not line.has('\r')
+  is_one_line(line)
     and (content_of(line).size == 0
       or any range: Range { has_entry(line, range) and not is_mapped_block(range) })
+}
+
+// It has none of the characters that Unicode says must break a line, but LF, which never gets here.
+spec fn is_one_line(line: [u8]) -> Bool {
+  (every c in line { c is not ('\r' | 0x0b | 0x0c) })
+    and not line.contains("\u{85}")
+    and not line.contains("\u{2028}")
+    and not line.contains("\u{2029}")
 }
 
 spec fn is_mapped_block(range: Range) -> Bool {

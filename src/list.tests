@@ -108,6 +108,16 @@ test "another kind of line end is the reason whatever else is wrong, apart from 
   expect reasons(each("#{end}\r#", "#\r{end}")) == [(1, :stray_carriage_return)]
 }
 
+test "a comment may have any character that isn't a line end" {
+  var refused = List<Int>()
+  for code in 0..=0x10_ffff {
+    c = Char.of(u32(code)) else continue
+    _ = read("# a{c}# b") catch _ { refused.push(code) }
+  }
+
+  expect refused == [0x0b, 0x0c, 0x0d, 0x85, 0x2028, 0x2029]
+}
+
 test "only spaces and tabs are ignored, and only the first byte order mark" {
   expect AddressSet.parse(each("\u{feff}", " \t\n\n", "\t#é", "\u{feff}#")).is_empty()
   expect reasons("::1{each("\u{a0}", "\u{0}", "\u{a0}# why")}") == [(1, :bad_ipv6)]
