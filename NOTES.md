@@ -73,6 +73,8 @@
   the very start is skipped.
 - A line with any other CR is bad, even in a comment. That has a reason of its own, which is given
   whatever else is wrong with the line.
+- So is a line with a form feed, a vertical tab, U+0085, U+2028 or U+2029. It's told that only LF or
+  CRLF ends a line, whatever else is wrong with it, unless it also has a stray CR.
 - A `#` at a line's start, or after a space or a tab, begins a comment. Spaces and tabs around an
   entry are ignored, as are blank lines.
 - A line has at most one entry: an address, a network or a range, in any spelling that

@@ -139,14 +139,23 @@ fn read_line(line: Str) -> Line {
     }
   }
 
-  // Some editors show a CR as a line end, so what follows one in a comment would look like an
+  // Some editors show these as line ends, so what follows one in a comment would look like an
   // entry.
   if line.has('\r') { return :bad(:stray_carriage_return) }
+  if has_other_line_end(line) { return :bad(:stray_line_end) }
   content = line[..comment_start(line)].trim_chars(blanks)
   prove content == content_of(line)
   if content.is_empty() { return :blank }
   range = read_entry(content.trim_prefix("!")) catch problem { return :bad(problem) }
   if content.starts_with("!") { :exclusion(range) } else { :entry(range) }
+}
+
+fn has_other_line_end(line: Str) -> Bool {
+  if line.has(0x0b) or line.has(0x0c) { return true }
+
+  // Nearly every line is ASCII, and is spared three searches.
+  if line.is_ascii() { return false }
+  line.contains("\u{85}") or line.contains("\u{2028}") or line.contains("\u{2029}")
 }
 
 // Returns the line's size if it has no comment. Some programs read 10.0.0.1#53 as an address and a

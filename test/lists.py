@@ -31,7 +31,7 @@ def run(*args, stdin="", code=0):
 
 def save(name, lines):
     path = folder / name
-    path.write_text("\n".join(lines))
+    path.write_text("\n".join(lines), encoding="utf-8")
     return path
 
 
@@ -171,9 +171,9 @@ def check_huge_lists():
 
 
 def check_huge_lines():
-    for unit in [" ", "#", " #", "\n", "\r\n"]:
+    for unit in [" ", "#", " #", "#…", "\n", "\r\n"]:
         assert run("show", save("huge", [unit * 4_000_000])) == ""
-    for unit in ["!", "1#", "1 ", "\r"]:
+    for unit in ["!", "1#", "1 ", "\r", "#\u2028"]:
         refusal = run("show", save("huge", [unit * 4_000_000]), code=1)
         assert refusal.startswith("line 1: ") and len(refusal) < 100, refusal[:200]
 
