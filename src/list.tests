@@ -134,6 +134,30 @@ test "the whole mapped block is refused, however it's spelled" {
   expect reasons(each("", "!") + block) == [(1, :whole_mapped_block)]
 }
 
+test "a range with one end inside the mapped block and one outside it is refused" {
+  expect reasons("10.*.*.*\n!::ffff:10.0.0.0-::1:0:0:0") == [(2, :partly_mapped_range)]
+  range = each(
+    "::-::ffff:10.0.0.9",
+    "::fffe:ffff:ffff-::ffff:0.0.0.0",
+    "::ffff:255.255.255.255-::1:0:0:0",
+  )
+
+  expect reasons(each("", "!") + range) == [(1, :partly_mapped_range)]
+}
+
+test "a range may be within the mapped block, or span all of it" {
+  expect set_of(["::ffff:10.0.0.0-::ffff:10.0.0.9"]).listing() == "10.0.0.0/29 10.0.0.8/31"
+  expect set_of([each("::-::ffff:255.255.255.255", "::/80")]).listing() == "::/80"
+  expect set_of(["::ffff:0.0.0.0-::1:0:0:0"]).listing() == "::1:0:0:0/128"
+}
+
+test "outside a list, a range may be partly in the mapped block" {
+  range = Range.parse("::ffff:10.0.0.0-::1:0:0:0")
+  expect netaddr.parse(range.text()) == :range(range)
+  expect range.prefixes().size == 7
+  expect AddressSet.of(ranges: [range]).listing() == "::1:0:0:0/128"
+}
+
 test "the mapped block may be listed in parts" {
   expect set_of(["::ffff:0:0/97", "::ffff:8000:0/97"]).listing() == "0.0.0.0/0"
 }

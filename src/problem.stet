@@ -23,6 +23,7 @@ pub table Problem       | message: Str {
   whole_mapped_block    | "the whole block of mapped addresses may or may not mean all of IPv4"
   stray_carriage_return | "a line ends with LF or CRLF, and can't have any other CR"
   stray_line_end        | "only LF or CRLF ends a line, and not a form feed, a vertical tab or a Unicode line end"
+  partly_mapped_range   | "a range is partly in the block of mapped addresses, so split the range at that block's edge"
 }
 
 pub Problem is Shown {
