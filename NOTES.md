@@ -21,6 +21,8 @@
     identically.
 11. A program can be released whichever part of the package it uses.
 12. An accepted list has no line end but LF or CRLF.
+13. An accepted list has no entry or exclusion that lies partly in the mapped block, `::ffff:0:0/96`,
+    and partly outside it, unless it spans the whole block.
 
 ## Other rules
 - A label is a number if it starts with `0x`, or has digits and no letters. These are numeric, and

@@ -238,6 +238,23 @@ pub proof fn a_list_takes_no_entry_that_is_refused_by_itself(text: Str, line: St
   claim if netaddr.parse(entry) fails _ { AddressSet.parse(text) fails _ }
 }
 
+// No part of an entry or an exclusion is silently lost, unless it spans the whole mapped block.
+pub proof fn a_line_counts_for_all_that_it_spells(
+  text: Str,
+  line: Str,
+  range: Range,
+  address: Address,
+) {
+  require text.lines().has(line), list.has_entry(line, range), range.contains(address)
+  require range.first.number.value() > 0xffff_0000_0000
+    or range.last.number.value() < 0xffff_ffff_ffff
+
+  claim if AddressSet.parse(text) returns set {
+    address_set.covers(range.first, range.last, address)
+      and if list.is_exclusion(line) { not set.contains(address) }
+  }
+}
+
 pub proof fn a_set_reads_back(set: AddressSet) {
   claim AddressSet.parse(set.text()) == set
 
