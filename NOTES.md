@@ -91,6 +91,8 @@
 - A valid host name or endpoint is bad, because a list takes no names or ports.
 - An entry or an exclusion that's exactly the whole of `::ffff:0:0/96`, however it's spelled, is bad,
   with a reason of its own. Published deny lists have it, and don't mean all of IPv4.
+- One that has some but not all of that block, and also an address outside it, is bad too. Its reason
+  says to split the range. Outside a list it's still a range, and a set may be made from that value.
 
 ### Sets
 - To a set, a mapped address is its IPv4 address, in a lookup and in any entry that lies wholly

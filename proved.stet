@@ -253,6 +253,8 @@ pub proof fn a_line_counts_for_all_that_it_spells(
     address_set.covers(range.first, range.last, address)
       and if list.is_exclusion(line) { not set.contains(address) }
   }
+
+  if AddressSet.parse(text) returns _ { list.good_line_may_be_listed(line, range) }
 }
 
 pub proof fn a_set_reads_back(set: AddressSet) {

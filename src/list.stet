@@ -4,7 +4,7 @@ part proofs/list
 import ../netaddr { Notation }
 import ./address { Address }
 import ./ipv6
-import ./network { Network }
+import ./network { Network, networks_nest }
 import ./problem { Problem }
 import ./range { Range }
 
@@ -79,7 +79,7 @@ spec fn stands_for(notation: Notation, range: Range) -> Bool {
 pub spec fn is_good(line: [u8]) -> Bool {
   is_one_line(line)
     and (content_of(line).size == 0
-      or any range: Range { has_entry(line, range) and not is_mapped_block(range) })
+      or any range: Range { has_entry(line, range) and may_be_listed(range) })
 }
 
 // It has none of the characters that Unicode says must break a line, but LF, which never gets here.
@@ -90,8 +90,12 @@ spec fn is_one_line(line: [u8]) -> Bool {
     and not line.contains("\u{2029}")
 }
 
-spec fn is_mapped_block(range: Range) -> Bool {
-  range.first.number.value() == 0xffff_0000_0000 and range.last.number.value() == 0xffff_ffff_ffff
+pub spec fn may_be_listed(range: Range) -> Bool {
+  (first, last) = (range.first.number.value(), range.last.number.value())
+  has_some_mapped = first <= 0xffff_ffff_ffff and 0xffff_0000_0000 <= last
+  has_all_mapped = first <= 0xffff_0000_0000 and 0xffff_ffff_ffff <= last
+  has_others = first < 0xffff_0000_0000 or 0xffff_ffff_ffff < last
+  if has_all_mapped { has_others } else { not (has_some_mapped and has_others) }
 }
 
 // Whether these are the numbers of just the bad lines, in order.
@@ -171,10 +175,10 @@ fn comment_start(line: [u8]) -> Size {
 }
 
 fn read_entry(text: Str) -> Range fails Problem {
-  claim if succeeds { spells(text, result) and not is_mapped_block(result) }
+  claim if succeeds { spells(text, result) and may_be_listed(result) }
   claim every range: Range {
     if spells(text, range) {
-      if is_mapped_block(range) { fails } else { succeeds and result == range }
+      if may_be_listed(range) { succeeds and result == range } else { fails }
     }
   }
 
@@ -186,9 +190,12 @@ fn read_entry(text: Str) -> Range fails Problem {
   }
 
   // Published deny lists have this block, and don't mean all of IPv4.
-  if range.first == Address.v6(ipv6.first_mapped) and range.last == Address.v6(ipv6.last_mapped) {
-    fail :whole_mapped_block
-  }
+  (start, end) = (ipv6.first_mapped, ipv6.last_mapped)
+  (first, last) = (range.first.number, range.last.number)
+  if first == start and last == end { fail :whole_mapped_block }
+
+  // A set would silently drop the mapped part of these.
+  if first < start <= last < end or start < first <= end < last { fail :partly_mapped_range }
 
   range
 }

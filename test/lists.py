@@ -62,9 +62,24 @@ def random_entry():
         (f"{spell(first)}-{spell(last)}", first, last),
         (network, start, start + (1 << host_bits) - 1),
     ])
-    if (first, last) == (MAPPED[0], MAPPED[-1]):
-        return random_entry()
     return text, (bits, first, last)
+
+
+def reason_against(entry):
+    """Returns words from the reason that a list refuses the entry for, or None if it takes it."""
+    _, first, last = entry
+    inside = len(range(max(first, MAPPED.start), min(last + 1, MAPPED.stop)))
+    outside = last + 1 - first - inside
+    if inside == len(MAPPED) and outside == 0:
+        return "the whole block"
+    if 0 < inside < len(MAPPED) and outside > 0:
+        return "split the range"
+    return None
+
+
+def random_good_entry():
+    text, entry = random_entry()
+    return random_good_entry() if reason_against(entry) else (text, entry)
 
 
 def covers(entry, bits, number):
@@ -80,7 +95,7 @@ def random_list(name):
     """Returns a list's file, a test of whether it has an address, and its entries."""
     lines, included, excluded = [], [], []
     for _ in range(rng.randint(0, 8)):
-        text, entry = random_entry()
+        text, entry = random_good_entry()
         mark, entries = rng.choice([("", included), ("", included), ("!", excluded)])
         lines.append(rng.choice(["", " \t"]) + mark + text + rng.choice(["", " ", "\t# ::/0"]))
         entries.append(entry)
@@ -136,6 +151,15 @@ def check_random_pair():
     assert answers.split() == [str(in_a(*peer)).lower() for peer in peers], lists
 
 
+def check_refused_entries():
+    entries = [random_entry() for _ in range(20_000)]
+    path = save("mixed", [rng.choice(["", "!"]) + text for text, _ in entries])
+    refusal = dict(line.split(": ", 1) for line in run("show", path, code=1).split("\n"))
+    for number, (text, entry) in enumerate(entries, 1):
+        given, wanted = refusal.get(f"line {number}"), reason_against(entry)
+        assert (given and wanted in given) if wanted else given is None, (text, given)
+
+
 def shuffled(lines):
     lines = list(lines)
     rng.shuffle(lines)
@@ -184,5 +208,6 @@ with tempfile.TemporaryDirectory() as temporary:
     subprocess.run(["stet", "build", "demo/lists.stet", "-o", demo], check=True)
     for _ in range(250):
         check_random_pair()
+    check_refused_entries()
     check_huge_lists()
     check_huge_lines()

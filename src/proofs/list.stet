@@ -17,7 +17,7 @@ pub proof fn network_is_bare(network: Network, text: [u8]) {
 }
 
 pub proof fn network_is_a_line(network: Network, line: Str) {
-  require network.is_written_as(line)
+  require network.is_written_as(line), line.size <= Size.max_items()
 
   claim not is_exclusion(line)
   claim is_good(line)
@@ -32,6 +32,27 @@ pub proof fn network_is_a_line(network: Network, line: Str) {
   prove content_of(line) == line
   prove netaddr.parse(line) == :network(network)
   prove has_entry(line, Range.between(network.first, network.last()))
+  network_is_never_partly_mapped(network)
+}
+
+const mapped_block = Network.starting_at(Address.v6(ipv6.first_mapped), 32)
+
+// Of two networks that overlap, one is inside the other.
+proof fn network_is_never_partly_mapped(network: Network) {
+  claim may_be_listed(Range.between(network.first, network.last()))
+    or network.first == Address.v6(ipv6.first_mapped)
+      and network.last() == Address.v6(ipv6.last_mapped)
+
+  if network.contains(mapped_block.first) { networks_nest(network, mapped_block) }
+  if mapped_block.contains(network.first) { networks_nest(mapped_block, network) }
+}
+
+// A line can't spell two different ranges, since `read_line` returns whichever it spells.
+pub proof fn good_line_may_be_listed(line: Str, range: Range) {
+  require is_good(line), has_entry(line, range), line.size <= Size.max_items()
+  claim may_be_listed(range)
+
+  prove read_line(line) == if is_exclusion(line) { :exclusion(range) } else { :entry(range) }
 }
 
 proof fn no_comment(line: [u8], at: Int) {
