@@ -20,6 +20,15 @@ test "a refusal says what's wrong with the form that was meant" {
   expect "{Problem.bad_port}" == "a port is a number from 0 to 65535"
 }
 
+test "a URL is told that URLs aren't read" {
+  text = each("http://example.com", "HTTPS://10.0.0.1:443/a")
+  expect parse(text) fails :url
+  expect Host.parse(text) fails :url
+  expect Endpoint.parse(text) fails :url
+  expect Endpoint.parse(text, default_port: 80) fails :url
+  expect parse("2001:db8:://32") fails :bad_prefix_length
+}
+
 // Each has a _ where a dotted address goes.
 const places = [
   "_", "_:80", "_/32", "0.0.0.0/_", "_-255.0.0.0", "0.0.0.0-_", "_-_", "::_", "[::_]:80", "::_/128",

@@ -63,10 +63,10 @@ test "a refusal gives every bad line, with its reason" {
     (5, :name_or_port_in_list),
     (6, :name_or_port_in_list),
     (7, :bad_ipv4),
-    (8, :bad_ipv4),
-    (9, :bad_ipv4),
+    (8, :detached_exclusion),
+    (9, :blank_in_entry),
     (10, :whole_mapped_block),
-    (11, :bad_host_name),
+    (11, :detached_exclusion),
   ]
 
   expect "{refusal_of(text)}".starts_with(
@@ -78,14 +78,37 @@ test "a refusal gives every bad line, with its reason" {
 }
 
 test "a malformed entry has the reason that it gets by itself" {
-  entry =
-    each("10.0.0.1/8", "1::2::3", "fe80::1%eth0", "::2-::1", "a.com:99999", "[::1", "é", "::1 ::2")
+  entry = each("10.0.0.1/8", "1::2::3", "fe80::1%eth0", "::2-::1", "a.com:99999", "[::1", "é")
   problem = reasons(each("{entry}", "!{entry}", " \t{entry}\t# why"))[0].1
   expect netaddr.parse(entry) fails found and found == problem
 }
 
+test "a line's reason names what has to be mended" {
+  lines: List<Str> = [
+    "1.10.16.0/20 ; SBL256894",
+    "10.0.0.1\t10.0.0.2",
+    "!",
+    "! 10.0.0.1",
+    "!http://example.com",
+    "10.0.0.0/33 # too long",
+    "10.0.0.1 # see http://example.com",
+  ]
+
+  expect reasons(lines.join("\n")) == [
+    (1, :blank_in_entry),
+    (2, :blank_in_entry),
+    (3, :detached_exclusion),
+    (4, :detached_exclusion),
+    (5, :url),
+    (6, :bad_prefix_length),
+  ]
+
+  expect reasons(each("", "!") + each("::1 ::2", "http://a.com b")) == [(1, :blank_in_entry)]
+}
+
 test "only one ! excludes, and only directly before an entry" {
-  expect reasons(each("!!::1", "!\t::1", "::1!", "!#::1")) == [(1, :bad_ipv6)]
+  expect reasons(each("!!::1", "::1!", "!#::1")) == [(1, :bad_ipv6)]
+  expect reasons(each("!\t::1", "! # why", "! a://b c")) == [(1, :detached_exclusion)]
   expect set_of(["::/127", "\t !::1 #!::"]).listing() == "::/128"
 }
 

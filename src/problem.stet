@@ -24,6 +24,9 @@ pub table Problem       | message: Str {
   stray_carriage_return | "a line ends with LF or CRLF, and can't have any other CR"
   stray_line_end        | "only LF or CRLF ends a line, and not a form feed, a vertical tab or a Unicode line end"
   partly_mapped_range   | "a range is partly in the block of mapped addresses, so split the range at that block's edge"
+  detached_exclusion    | "a ! needs its entry to follow directly, with no space or tab between them"
+  blank_in_entry        | "a line has one entry, with no space or tab inside it, and a comment begins with #"
+  url                   | "URLs aren't read, so give just the host or the address"
 }
 
 pub Problem is Shown {
