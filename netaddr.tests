@@ -101,6 +101,52 @@ test "whatever is accepted prints a text that reads back" {
   }
 }
 
+// Every text of up to four of the parts.
+fn texts_of(parts: [Str]) -> List<Text> {
+  var texts: List<Text> = [""]
+  for _ in 0..4 {
+    texts = [""] + texts.flat_map(text => parts.map(part => "{text}{part}"))
+  }
+
+  texts
+}
+
+test "a text is told about URLs just when its first colon is followed by two slashes" {
+  for text in texts_of(["a", "1.2.3.4", "*.*.*.*", ":", "/", "//", "://", "[", "]", "-"]) {
+    is_url = text.find(':') is some(at) and text.bytes[at..].starts_with("://")
+    expect (parse(text) fails :url) == is_url
+    expect (Host.parse(text) fails :url) == is_url
+    expect (Endpoint.parse(text) fails :url) == is_url
+    expect (Endpoint.parse(text, default_port: 80) fails :url) == is_url
+
+    // The other types keep their own reasons.
+    expect Address.parse(text) never fails :url
+    expect Network.parse(text) never fails :url
+    expect Interface.parse(text) never fails :url
+    expect Range.parse(text) never fails :url
+    expect HostName.parse(text) never fails :url
+  }
+}
+
+// NOTES.md's rules for a line's reason, in terms of the words before its comment.
+fn reason_for(line: Str) -> Problem? {
+  all_words = line.words().list()
+  words = all_words[..(all_words.find_where(word => word.starts_with("#")) else all_words.size)]
+  first = try words.first()
+  if first == "!" { return :detached_exclusion }
+  if words.size > 1 { return :blank_in_entry }
+  notation = parse(first.trim_prefix("!")) catch problem { return problem }
+  if notation is :name(_) | :endpoint(_) { :name_or_port_in_list } else { none }
+}
+
+test "a line gets the first reason that fits its words" {
+  for line in texts_of(["!", " ", "\t", "#", ";", "::1", "1.2.3.4/33", "a", "://"]) {
+    var given: Problem? = none
+    _ = AddressSet.parse(line) catch refusal { given = refusal.lines[0].problem }
+    expect given == reason_for(line)
+  }
+}
+
 test "any text is refused or reads back" (text: Text) { expect reads_back_if_accepted(text) }
 
 test "a port by itself" {
