@@ -52,8 +52,10 @@
   `Interface.parse` reads it, and keeps both meanings apart.
 - An inverted mask such as `0.0.0.255` counts as a mask with a gap. IPv6 networks take masks too.
 - A range has two whole addresses, in order. `10.0.0.1-9` is refused.
-- A refusal describes the form that the punctuation suggests. So `http://example.com` is told that
-  it's a bad IPv6 address, and `my-host:80:80` that it's a bad IPv4 one.
+- A text whose first colon is followed by `//` is told that URLs aren't read: when its form is worked
+  out, as a host, as an endpoint and in a list. The other types give it their own reasons.
+- Any other refusal describes the form that the punctuation suggests. So `2001:db8:://32` is told
+  about its prefix length, and `my-host:80:80` that it's a bad IPv4 address.
 - Only a mapped address, in `::ffff:0:0/96`, is printed with a dotted ending.
 - Outside a set, `::ffff:10.0.0.1` is an IPv6 address, and isn't `10.0.0.1`. So the `Network`
   `10.0.0.0/8` doesn't contain it until the caller has called `unmapped()`.
@@ -86,8 +88,11 @@
 - One bad line refuses the whole list. The refusal gives every bad line in order, with its number and
   its reason. Its text has a line such as `line 3: ` and the reason for each, with no line end after
   the last. No reason repeats the list's text.
-- A malformed entry has the reason that it gets by itself. All that follows a `!` is the entry, so a
-  lone `!` has the empty text's reason, which is about host names.
+- A malformed entry has the first of these reasons that fits:
+  - If the line's leading `!` has nothing, a space or a tab after it, its entry must follow directly.
+    Any later `!` is part of the entry.
+  - If it has a space or a tab inside it, a line has one entry, and a comment begins with `#`.
+  - The reason that it gets by itself.
 - A valid host name or endpoint is bad, because a list takes no names or ports.
 - An entry or an exclusion that's exactly the whole of `::ffff:0:0/96`, however it's spelled, is bad,
   with a reason of its own. Published deny lists have it, and don't mean all of IPv4.

@@ -73,6 +73,8 @@ pub fn parse(text: Str) -> Notation fails Problem {
     }
   }
 
+  if endpoint.is_url(text) { fail :url }
+
   // The punctuation alone picks the form, so a text that's wrong for it is never tried as another.
   if text.has('/') or stars.is_pattern(text) { return :network(Network.parse(text)) }
   if has_port(text) { return :endpoint(Endpoint.parse(text)) }

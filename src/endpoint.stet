@@ -36,6 +36,7 @@ pub fn Host.parse(text: Str) -> Host fails Problem {
 
   claim if succeeds and result is :name(name) { HostName.parse(text) == name }
 
+  if is_url(text) { fail :url }
   if text.strip_prefix("[") is some(rest) {
     inside = rest.strip_suffix("]") else fail :bad_brackets
     if not inside.has(':') { fail :bad_brackets }
@@ -48,6 +49,13 @@ pub fn Host.parse(text: Str) -> Host fails Problem {
   } else {
     :name(HostName.parse(text))
   }
+}
+
+// Whether the first colon is followed by two slashes.
+pub fn is_url(text: [u8]) -> Bool {
+  claim if result { text.contains("//") }
+
+  text.cut(':').1 is some(rest) and rest.starts_with("//")
 }
 
 pub Host is Shown, FromText {
@@ -94,6 +102,7 @@ pub fn Endpoint.parse(text: Str, default_port: u16? = none) -> Endpoint fails Pr
       or ((text.ends_with("]") or not text.has(':')) and default_port == result.port)
   }
 
+  if is_url(text) { fail :url }
   (host_text, port_text) = split_off_port(text)
   prove every endpoint: Endpoint {
     if endpoint.is_written_as(text, default_port) {

@@ -150,8 +150,20 @@ fn read_line(line: Str) -> Line {
   content = line[..comment_start(line)].trim_chars(blanks)
   prove content == content_of(line)
   if content.is_empty() { return :blank }
-  range = read_entry(content.trim_prefix("!")) catch problem { return :bad(problem) }
+  range = read_entry(content.trim_prefix("!")) catch problem {
+    return :bad(layout_problem(content) else problem)
+  }
+
   if content.starts_with("!") { :exclusion(range) } else { :entry(range) }
+}
+
+// A line with one of these is always refused, and its entry's own reason would be misleading.
+fn layout_problem(content: [u8]) -> Problem? {
+  if content == "!" or content.starts_with("! ") or content.starts_with("!\t") {
+    return :detached_exclusion
+  }
+
+  if content.find_in(blanks) is none { none } else { :blank_in_entry }
 }
 
 fn has_other_line_end(line: Str) -> Bool {

@@ -143,7 +143,8 @@ test "a comment may have any character that isn't a line end" {
 
 test "only spaces and tabs are ignored, and only the first byte order mark" {
   expect AddressSet.parse(each("\u{feff}", " \t\n\n", "\t#é", "\u{feff}#")).is_empty()
-  expect reasons("::1{each("\u{a0}", "\u{0}", "\u{a0}# why")}") == [(1, :bad_ipv6)]
+  expect reasons("::1{each("\u{a0}", "\u{0}", "\u{a0}#why")}") == [(1, :bad_ipv6)]
+  expect reasons("::1\u{a0}# why") == [(1, :blank_in_entry)]
   expect reasons("\u{feff}\u{feff}::1\n\u{feff}::1") == [(1, :bad_ipv6), (2, :bad_ipv6)]
 }
 

@@ -229,7 +229,7 @@ pub Interface is Shown, FromText {
   }
 }
 
-// Every network has one of the marks that `netaddr.parse` looks for.
+// Every network has one of the marks that `netaddr.parse` looks for, and none is a URL.
 pub proof fn network_shape(network: Network, text: [u8]) {
   require network.is_written_as(text)
 
@@ -238,6 +238,8 @@ pub proof fn network_shape(network: Network, text: [u8]) {
   } else {
     text.has('/') and not text.has('*')
   }
+
+  claim not text.contains("//")
 
   if network.is_written_with_slash_as(text) {
     (before, after) = text.cut('/')

@@ -200,7 +200,7 @@ def check_entries(demo):
 
 
 def check_huge_entries(demo):
-    units = ["1", "0", "a", "1.", "a.", "1:", ":", "-", "/", "[", "]:", "1-", "*", "*."]
+    units = ["1", "0", "a", "1.", "a.", "1:", ":", "-", "/", "[", "]:", "1-", "*", "*.", "://"]
     starts = ["", "::", "::/", "a:", "*.*.*."]
     entries = [start + unit * 2_000_000 for start in starts for unit in units]
     for entry, line in zip(entries, describe(demo, entries)):

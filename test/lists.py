@@ -197,7 +197,7 @@ def check_huge_lists():
 def check_huge_lines():
     for unit in [" ", "#", " #", "#…", "\n", "\r\n"]:
         assert run("show", save("huge", [unit * 4_000_000])) == ""
-    for unit in ["!", "1#", "1 ", "\r", "#\u2028"]:
+    for unit in ["!", "! ", "://", "1#", "1 ", "\r", "#\u2028"]:
         refusal = run("show", save("huge", [unit * 4_000_000]), code=1)
         assert refusal.startswith("line 1: ") and len(refusal) < 100, refusal[:200]
 

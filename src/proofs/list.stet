@@ -30,9 +30,14 @@ pub proof fn network_is_a_line(network: Network, line: Str) {
   network_is_bare(network, line)
   no_comment(line, 0)
   prove content_of(line) == line
-  prove netaddr.parse(line) == :network(network)
+  spelling_is_read(:network(network), line)
   prove has_entry(line, Range.between(network.first, network.last()))
   network_is_never_partly_mapped(network)
+}
+
+proof fn spelling_is_read(notation: Notation, text: Str) {
+  require notation.is_written_as(text), text.size <= Size.max_items()
+  claim netaddr.parse(text) == notation
 }
 
 const mapped_block = Network.starting_at(Address.v6(ipv6.first_mapped), 32)

@@ -15,6 +15,7 @@ spec fn has_range_marks(text: [u8]) -> Bool {
 proof fn punctuation_shows_form(notation: Notation, text: [u8]) {
   require notation.is_written_as(text)
 
+  claim not text.contains("//")
   claim has_network_marks(text) == (notation is :network(_))
   claim has_network_marks(text) or has_port_marks(text) == (notation is :endpoint(_))
   claim has_network_marks(text)
