@@ -50,6 +50,8 @@ PARTS = [
     ("no function at all", "Problem.bad_port.name", "bad_port"),
 ]
 
+PROMISES = ["must not panic", "must terminate"]
+
 
 def run(*command, folder):
     done = subprocess.run(command, cwd=folder, capture_output=True, text=True)
@@ -84,6 +86,14 @@ def check_programs(cases):
     assert not faults, "\n".join([*faults, f"{len(faults)} of {len(cases)} programs failed"])
 
 
+def readme_cases():
+    """Returns each example with each promise, and what README.md shows that it prints."""
+    readme = pathlib.Path("README.md").read_text(encoding="utf-8")
+    examples = re.findall(r"```stet\n(.*?)```\n```text\n(.*?)```", readme, re.DOTALL)
+    assert len(examples) == 2
+    return [(f"{promise}\n\n{code}", text) for code, text in examples for promise in PROMISES]
+
+
 def check_no_part_is_left_out():
     interface = run("stet", "doc", "netaddr.stet", "--quiet", folder=".")
     functions = set(re.findall(r"^pub fn ([\w.]+)", interface, re.MULTILINE))
@@ -97,3 +107,4 @@ with tempfile.TemporaryDirectory() as folder:
     run("stet", "new", starter, "tool", "empty", folder=folder)
     run("stet", "add", os.getcwd(), "net/netaddr", folder=starter)
     check_programs([(program_for(value), f"{text}\n") for _, value, text in PARTS])
+    check_programs(readme_cases())
