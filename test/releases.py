@@ -59,10 +59,15 @@ def run(*command, folder):
     return done.stdout
 
 
-def program_for(value):
-    types = ", ".join(sorted(set(re.findall(r"\b(?<!\")[A-Z]\w+", value))))
-    imports = f"import net/netaddr {{ {types} }}" if types else "import net/netaddr"
-    return f'{imports}\n\nfn main() {{\n  value = {value}\n  Console.print("{{value}}")\n}}\n'
+def case_for(parts, promises=()):
+    """Returns a program that prints each part's value, and its output."""
+    values = [value for _, value, _ in parts]
+    types = ", ".join(sorted(set(re.findall(r'\b(?<!")[A-Z]\w+', " ".join(values)))))
+    lines = [*promises, f"import net/netaddr {{ {types} }}" if types else "import net/netaddr"]
+    lines.append("fn main() {")
+    for i, value in enumerate(values):
+        lines += [f"  value{i} = {value}", f'  Console.print("{{value{i}}}")']
+    return "\n".join([*lines, "}\n"]), "".join(f"{text}\n" for _, _, text in parts)
 
 
 def fault_in(program, output):
@@ -106,5 +111,8 @@ with tempfile.TemporaryDirectory() as folder:
     starter = f"{folder}/starter"
     run("stet", "new", starter, "tool", "empty", folder=folder)
     run("stet", "add", os.getcwd(), "net/netaddr", folder=starter)
-    check_programs([(program_for(value), f"{text}\n") for _, value, text in PARTS])
-    check_programs(readme_cases())
+    check_programs([
+        *readme_cases(),
+        *(case_for(PARTS, [promise]) for promise in PROMISES),
+        *(case_for([part]) for part in PARTS),
+    ])
