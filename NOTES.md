@@ -19,7 +19,8 @@
 9. A list never accepts an entry that's refused by itself.
 10. A network written with stars equals the same one written with its mask or its length, and prints
     identically.
-11. A program can be released whichever part of the package it uses.
+11. A program can be released whichever part of the package it uses, even with `must not panic` or
+    `must terminate`.
 12. An accepted list has no line end but LF or CRLF.
 13. An accepted list has no entry or exclusion that lies partly in the mapped block, `::ffff:0:0/96`,
     and partly outside it, unless it spans the whole block.

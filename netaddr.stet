@@ -5,6 +5,8 @@ pub module
 
 part src/proofs/netaddr
 
+// A caller's own `must not panic` can't rely on a guard that only a claim proves, so the facts that
+// guards need are stated with `where` and `require`.
 must not panic
 
 import ./src/address

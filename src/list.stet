@@ -147,7 +147,7 @@ fn read_line(line: Str) -> Line {
   // entry.
   if line.has('\r') { return :bad(:stray_carriage_return) }
   if has_other_line_end(line) { return :bad(:stray_line_end) }
-  content = line[..comment_start(line)].trim_chars(blanks)
+  content = without_comment(line).trim_chars(blanks)
   prove content == content_of(line)
   if content.is_empty() { return :blank }
   range = read_entry(content.trim_prefix("!")) catch problem {
@@ -174,16 +174,16 @@ fn has_other_line_end(line: Str) -> Bool {
   line.contains("\u{85}") or line.contains("\u{2028}") or line.contains("\u{2029}")
 }
 
-// Returns the line's size if it has no comment. Some programs read 10.0.0.1#53 as an address and a
-// port, so a # that's joined to an entry doesn't begin one.
-fn comment_start(line: [u8]) -> Size {
-  claim result == comment_from(line, 0)
+// Some programs read 10.0.0.1#53 as an address and a port, so a # that's joined to an entry doesn't
+// begin a comment.
+fn without_comment(line: Str) -> Str {
+  claim result == line[..comment_from(line, 0)]
 
-  for at, c in line {
-    if c == '#' and (at == 0 or blanks.has(line[at - 1])) { return at }
+  for at, c in line.bytes {
+    if c == '#' and (at == 0 or blanks.has(line[at - 1])) { return line[..at] }
   }
 
-  line.size
+  line
 }
 
 fn read_entry(text: Str) -> Range fails Problem {

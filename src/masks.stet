@@ -11,7 +11,7 @@ pub fn low_bits(count: BitCount) -> U128 {
 
 // The mask of `length` ones and then zeros, in a family whose addresses have that many `bits`.
 pub fn of_length(length: BitCount, bits: BitCount) -> U128 {
-  proved require length <= bits
+  require length <= bits
   claim result.value() == (1 << bits) - (1 << (bits - length))
 
   proof low_bits_nest(bits, bits - length)

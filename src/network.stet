@@ -8,7 +8,7 @@ import ./stars
 // The addresses that begin with the same `prefix_length` bits, such as 10.0.0.0/8. Networks sort by
 // their first addresses, and then from the largest to the smallest.
 pub type Network { pub readonly first: Address, pub readonly prefix_length: BitCount }
-  claim @prefix_length <= @first.family().bits
+  where prefix_length <= first.family().bits
   claim @first.number.bit_and(masks.low_bits(@first.family().bits - @prefix_length)) == u128.zero
 
 Network is Ordered
@@ -28,7 +28,7 @@ pub fn Network.containing(address: Address, prefix_length: Int) -> Network? {
 }
 
 internal fn Network.starting_at(first: Address, host_bit_count: BitCount) -> Network {
-  proved require host_bit_count <= first.family().bits
+  require host_bit_count <= first.family().bits
   proved require first.number.bit_and(masks.low_bits(host_bit_count)) == u128.zero
 
   Network { first, prefix_length: first.family().bits - host_bit_count }

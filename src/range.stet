@@ -93,13 +93,15 @@ pub fn Range.prefixes(self) -> List<Network> {
     }
 
     invariant networks.size == 0 or networks[networks.size - 1].last() < rest.first
-    decreases @last.number.value() - rest.first.number.value()
+
+    // The first address rises. A caller's `must terminate` can't use a spec function to see that.
+    decreases (~rest.first.number.high, ~rest.first.number.low)
 
     network = rest.leading_network()
     networks.push(network)
     end = network.last()
-    if end == @last { return networks }
-    rest = Range { first: end.with_number(end.number.wrapping_add(U128 { low: 1 })), last: @last }
+    if end >= @last { return networks }
+    rest = Range { first: @last.with_number(end.number.wrapping_add(U128 { low: 1 })), last: @last }
   }
 }
 
@@ -128,7 +130,8 @@ fn Range.leading_network(self) -> Network {
   room = @last.number.wrapping_sub(@first.number)
   width = room.bit_width()
   fitting = if room == masks.low_bits(width) { width } else { width - 1 }
-  host_bit_count = min(@first.number.trailing_zeros(), fitting)
+  alignment = min(@first.number.trailing_zeros(), @first.family().bits)
+  host_bit_count = min(alignment, fitting)
   proof masks.trailing_zeros_align(@first.number, host_bit_count)
   proof masks.width_bounds(room, width)
   Network.starting_at(@first, host_bit_count)

@@ -76,7 +76,6 @@ def fault_in(program, output):
         project = shutil.copytree(starter, f"{temporary}/caller")
         pathlib.Path(project, "src/main.stet").write_text(program)
         try:
-            run("stet", "needs", "src/main.stet", "--fix", folder=project)
             run("stet", "release", folder=project)
             printed = run("out/main", folder=project)
             assert printed == output, f"It printed:\n{printed}"
