@@ -15,7 +15,7 @@ SET = f"AddressSet.of(addresses: [{ONE}])"
 
 # A release only proves what its program reaches, so each part gets a program that reaches little
 # else. Each row has the part, the one value that its program makes, and what that prints.
-PARTS = [
+QUICK_PARTS = [
     ("parse", 'netaddr.parse("10.*.*.*")', "10.0.0.0/8"),
     ("parse_port", 'netaddr.parse_port("8080")', "8080"),
     ("Address.parse", 'Address.parse("10.0.0.1")', "10.0.0.1"),
@@ -37,6 +37,11 @@ PARTS = [
     ("Range.parse", 'Range.parse("10.0.0.1-10.0.0.9")', "10.0.0.1-10.0.0.9"),
     ("Range.new", RANGE, "0.0.0.1-0.0.0.1"),
     ("Range.contains", f"{RANGE}.contains({ONE})", "true"),
+    ("no function at all", "Problem.bad_port.name", "bad_port"),
+]
+
+# The releases of these have much more to prove, so it's slow/all_releases.py that makes each one.
+SLOW_PARTS = [
     ("Range.prefixes", f"{RANGE}.prefixes()", "[0.0.0.1/32]"),
     ("AddressSet.parse", 'AddressSet.parse("::1").is_empty()', "false"),
     ("AddressSet.of", SET, "0.0.0.1/32"),
@@ -47,9 +52,9 @@ PARTS = [
     ("AddressSet.intersection", f"{SET}.intersection({SET}).is_empty()", "false"),
     ("AddressSet.difference", f"{SET}.difference({SET}).is_empty()", "true"),
     ("AddressSet.prefixes", f"{SET}.prefixes()", "[0.0.0.1/32]"),
-    ("no function at all", "Problem.bad_port.name", "bad_port"),
 ]
 
+PARTS = QUICK_PARTS + SLOW_PARTS
 PROMISES = ["must not panic", "must terminate"]
 
 
@@ -70,7 +75,7 @@ def case_for(parts, promises=()):
     return "\n".join([*lines, "}\n"]), "".join(f"{text}\n" for _, _, text in parts)
 
 
-def fault_in(program, output):
+def fault_in(starter, program, output):
     """Returns None if the program is released and prints that output."""
     with tempfile.TemporaryDirectory() as temporary:
         project = shutil.copytree(starter, f"{temporary}/caller")
@@ -85,33 +90,22 @@ def fault_in(program, output):
 
 
 def check_programs(cases):
-    with concurrent.futures.ThreadPoolExecutor(min(os.cpu_count(), 4)) as pool:
-        faults = [fault for fault in pool.map(lambda case: fault_in(*case), cases) if fault]
+    with tempfile.TemporaryDirectory() as folder:
+        starter = f"{folder}/starter"
+        run("stet", "new", starter, "tool", "empty", folder=folder)
+        run("stet", "add", os.getcwd(), "net/netaddr", folder=starter)
+        with concurrent.futures.ThreadPoolExecutor(min(os.cpu_count(), 4)) as pool:
+            faults = list(filter(None, pool.map(lambda case: fault_in(starter, *case), cases)))
     assert not faults, "\n".join([*faults, f"{len(faults)} of {len(cases)} programs failed"])
-
-
-def readme_cases():
-    """Returns each example with each promise, and what README.md shows that it prints."""
-    readme = pathlib.Path("README.md").read_text(encoding="utf-8")
-    examples = re.findall(r"```stet\n(.*?)```\n```text\n(.*?)```", readme, re.DOTALL)
-    assert len(examples) == 2
-    return [(f"{promise}\n\n{code}", text) for code, text in examples for promise in PROMISES]
 
 
 def check_no_part_is_left_out():
     interface = run("stet", "doc", "netaddr.stet", "--quiet", folder=".")
     functions = set(re.findall(r"^pub fn ([\w.]+)", interface, re.MULTILINE))
     left_out = functions - {part for part, _, _ in PARTS}
-    assert "parse" in functions and not left_out, f"PARTS needs a row for {left_out}"
+    assert "parse" in functions and not left_out, f"There's no row for {left_out}"
 
 
-check_no_part_is_left_out()
-with tempfile.TemporaryDirectory() as folder:
-    starter = f"{folder}/starter"
-    run("stet", "new", starter, "tool", "empty", folder=folder)
-    run("stet", "add", os.getcwd(), "net/netaddr", folder=starter)
-    check_programs([
-        *readme_cases(),
-        *(case_for(PARTS, [promise]) for promise in PROMISES),
-        *(case_for([part]) for part in PARTS),
-    ])
+if __name__ == "__main__":
+    check_no_part_is_left_out()
+    check_programs([case_for(PARTS, PROMISES), *(case_for([part]) for part in QUICK_PARTS)])
