@@ -85,7 +85,17 @@ pub proof fn stars_hold_just_the_addresses_that_match(
         and every i in 0..4 { parts[i] is none or parts[i] == address.bytes()[i] })
   }
 
-  if Network.parse(text) returns network { starred_text_spells(network, parts, text) }
+  if Network.parse(text) returns network {
+    starred_text_spells(network, parts, text)
+    if address.family() == :v4 { ipv4_bytes(address) }
+  }
+}
+
+proof fn ipv4_bytes(address: Address) {
+  require address.family() == :v4
+
+  spec bytes = address.bytes()
+  claim address.number.value() == from_bytes(bytes[0], bytes[1], bytes[2], bytes[3])
 }
 
 proof fn starred_text_spells(network: Network, parts: [u8?; 4], text: [u8]) {
