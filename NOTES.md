@@ -1,9 +1,7 @@
 # Notes
 
 ## Open questions
-- Should a star be allowed before a number, as in `10.*.0.*` or `*.0.0.1`? The ticket for stars lets
-  any part be one, but those are short for masks with gaps, which SPEC.md and rule 2 refuse. So they're
-  refused, with that reason.
+None.
 
 ## Rules that must always hold
 1. A dotted number with a leading zero is refused, wherever it appears.
@@ -105,6 +103,8 @@
   within `::ffff:0:0/96`.
 - An IPv6 entry that reaches outside that block, such as `::/0`, adds or excludes no IPv4 address,
   mapped or not.
+- No other IPv6 address counts as IPv4. So `!127.0.0.0/8` doesn't exclude `::127.0.0.1`, or its NAT64
+  or 6to4 form.
 - Making a set from values never fails, and there the whole block is all of IPv4.
 - A set's prefixes are the fewest that cover it exactly, without overlap, ascending, IPv4 first. None
   lies within the mapped block. One spans that block exactly when the set has all of

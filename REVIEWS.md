@@ -1,4 +1,6 @@
 # Reviews
+The questions in the two reviews of 2027-01-07 are all settled, and NOTES.md has the answers. The failed
+releases, hidden line ends and partly mapped ranges were fixed. The owner chose to keep the rest.
 
 ## 2027-01-07, at 857e4ed
 **No bug was found.**
