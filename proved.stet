@@ -18,7 +18,7 @@ pub proof fn only_equal_addresses_print_alike(a: Address, b: Address) {
 
   // One text can't read back as two different addresses.
   an_address_reads_back(a)
-  an_address_reads_back(b)
+  an_address_reads_back(b)  // The same text would read back as this one too.
 }
 
 pub proof fn a_network_reads_back(network: Network) {
@@ -49,7 +49,7 @@ pub proof fn only_equal_notations_print_alike(a: Notation, b: Notation) {
 
   // As above, one text can't read back as two different values.
   a_notation_reads_back(a)
-  a_notation_reads_back(b)
+  a_notation_reads_back(b)  // The same text would read back as this one too.
 }
 
 // Each part is a number, or none for a star. Both texts are the same network, or both are refused.

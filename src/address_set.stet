@@ -310,7 +310,6 @@ fn AddressSet.ranges(self) -> List<Range> {
   }
 
   proof number_set.run_is_in_one_span(@numbers, neighbor)
-  proof numbers_are_addresses(self)
   prove @numbers.contains_span(neighbor) == @has_neighbor()
   prove every address: Address {
     @is_printed(address)

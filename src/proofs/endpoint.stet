@@ -72,9 +72,4 @@ proof fn endpoint_splits(
   } else {
     default_port == endpoint.port
   }
-
-  if text.strip_suffix(":" + decimal(endpoint.port)) is some(front)
-      and endpoint.host.is_written_in_endpoint_as(front) {
-    prove port is some(digits) and host.size == front.size
-  }
 }

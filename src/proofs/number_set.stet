@@ -21,7 +21,9 @@ pub proof fn same_numbers_are_equal(a: NumberSet, b: NumberSet) {
   prove every span in a.spans { b.spans.has(span) } by { span_is_shared(a, b, span) }
 
   // The same goes the other way around.
-  prove every span in b.spans { a.spans.has(span) } by { span_is_shared(b, a, span) }
+  prove every span in b.spans { a.spans.has(span) } by {
+    span_is_shared(b, a, span)  // The sets change places.
+  }
 
   same_members_sorted(a.spans, b.spans, (x, y) => x.first < y.first)
 }
