@@ -90,6 +90,7 @@ spec fn is_one_line(line: [u8]) -> Bool {
     and not line.contains("\u{2029}")
 }
 
+// NOTES.md's two rules about entries that have mapped addresses.
 pub spec fn may_be_listed(range: Range) -> Bool {
   (first, last) = (range.first.number.value(), range.last.number.value())
   has_some_mapped = first <= 0xffff_ffff_ffff and 0xffff_0000_0000 <= last
@@ -201,9 +202,10 @@ fn read_entry(text: Str) -> Range fails Problem {
     :name(_) | :endpoint(_) => fail :name_or_port_in_list
   }
 
-  // Published deny lists have this block, and don't mean all of IPv4.
   (start, end) = (ipv6.first_mapped, ipv6.last_mapped)
   (first, last) = (range.first.number, range.last.number)
+
+  // Published deny lists have this block, and don't mean all of IPv4.
   if first == start and last == end { fail :whole_mapped_block }
 
   // A set would silently drop the mapped part of these.
