@@ -16,7 +16,6 @@ SET = f"AddressSet.of(addresses: [{ONE}])"
 # A release only proves what its program reaches, so each part gets a program that reaches little
 # else. Each row has the part, the one value that its program makes, and what that prints.
 QUICK_PARTS = [
-    ("parse", 'netaddr.parse("10.*.*.*")', "10.0.0.0/8"),
     ("parse_port", 'netaddr.parse_port("8080")', "8080"),
     ("Address.parse", 'Address.parse("10.0.0.1")', "10.0.0.1"),
     ("Address.v4", ONE, "0.0.0.1"),
@@ -28,12 +27,6 @@ QUICK_PARTS = [
     ("Host.parse", 'Host.parse("[::1]")', "::1"),
     ("HostName.parse", 'HostName.parse("Example.com")', "example.com"),
     ("Endpoint.parse", 'Endpoint.parse("[::1]:80")', "[::1]:80"),
-    ("Interface.parse", 'Interface.parse("10.0.0.1/8")', "10.0.0.1/8"),
-    ("Network.parse", 'Network.parse("10.0.0.0/255.0.0.0")', "10.0.0.0/8"),
-    ("Network.containing", NETWORK, "0.0.0.0/8"),
-    ("Network.last", f"{NETWORK}.last()", "0.255.255.255"),
-    ("Network.mask", f"{NETWORK}.mask()", "255.0.0.0"),
-    ("Network.contains", f"{NETWORK}.contains({ONE})", "true"),
     ("Range.parse", 'Range.parse("10.0.0.1-10.0.0.9")', "10.0.0.1-10.0.0.9"),
     ("Range.new", RANGE, "0.0.0.1-0.0.0.1"),
     ("Range.contains", f"{RANGE}.contains({ONE})", "true"),
@@ -42,6 +35,13 @@ QUICK_PARTS = [
 
 # The releases of these have much more to prove, so it's slow/all_releases.py that makes each one.
 SLOW_PARTS = [
+    ("parse", 'netaddr.parse("10.*.*.*")', "10.0.0.0/8"),
+    ("Interface.parse", 'Interface.parse("10.0.0.1/8")', "10.0.0.1/8"),
+    ("Network.parse", 'Network.parse("10.0.0.0/255.0.0.0")', "10.0.0.0/8"),
+    ("Network.containing", NETWORK, "0.0.0.0/8"),
+    ("Network.last", f"{NETWORK}.last()", "0.255.255.255"),
+    ("Network.mask", f"{NETWORK}.mask()", "255.0.0.0"),
+    ("Network.contains", f"{NETWORK}.contains({ONE})", "true"),
     ("Range.prefixes", f"{RANGE}.prefixes()", "[0.0.0.1/32]"),
     ("AddressSet.parse", 'AddressSet.parse("::1").is_empty()', "false"),
     ("AddressSet.of", SET, "0.0.0.1/32"),
