@@ -20,7 +20,7 @@ const mapped = Span(ipv6.first_mapped, ipv6.last_mapped)
 // ::fffe:0:0/96. Any network that's larger than the mapped block, and spans it, has these too.
 const neighbor = Span(U128 { low: 0xfffe_0000_0000 }, U128 { low: 0xfffe_ffff_ffff })
 
-// Whether an entry from `first` to `last` stands for the address, as NOTES.md's rules for sets say.
+// Whether an entry from `first` to `last` stands for the address, as NOTES.md's rule 7 says.
 pub spec fn covers(first: Address, last: Address, address: Address) -> Bool {
   if first.unmapped().family() == :v4 and last.unmapped().family() == :v4 {
     first.unmapped() <= address.unmapped() <= last.unmapped()

@@ -90,7 +90,7 @@ spec fn is_one_line(line: [u8]) -> Bool {
     and not line.contains("\u{2029}")
 }
 
-// NOTES.md's two rules about entries that have mapped addresses.
+// NOTES.md's rule 13, about entries that have mapped addresses.
 pub spec fn may_be_listed(range: Range) -> Bool {
   (first, last) = (range.first.number.value(), range.last.number.value())
   has_some_mapped = first <= 0xffff_ffff_ffff and 0xffff_0000_0000 <= last
