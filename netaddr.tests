@@ -8,6 +8,22 @@ test "each form is told apart" {
   expect parse(each("my-db:5432", "10.0.0.1:80", "[::1]:80")) is :endpoint(_)
 }
 
+test "a text that's close to an address gets its form from its punctuation and its labels" {
+  expect parse("fe80:1") is :endpoint(_)
+  expect parse(each("010.0.0.1.example.com", "192.168.1OO.lO")) is :name(_)
+  expect parse(each("www.m.58.cc", "my-host:80:80")) fails :bad_ipv4
+}
+
+test "outside a set, a mapped address stays IPv6" {
+  expect Endpoint.parse("[::FFFF:a00:1]:80").text() == "[::ffff:10.0.0.1]:80"
+  expect "{Range.parse("::fffe:ffff:ffff-::ffff:0.0.0.1").prefixes()}"
+    == "[::fffe:ffff:ffff/128, ::ffff:0.0.0.0/127]"
+
+  network = Network.parse("::ffff:10.0.0.0/104")
+  expect network.contains(Address.parse("::ffff:10.0.0.1"))
+  expect not network.contains(Address.parse("10.0.0.1"))
+}
+
 test "a refusal says what's wrong with the form that was meant" {
   expect parse("10.0.0.256") fails :bad_ipv4
   expect parse("1::2::3") fails :bad_ipv6
@@ -163,6 +179,25 @@ test "a configuration file's fields are read as strictly, and written canonicall
   expect json.decode<Settings>(
     `{"listen":"[::]:80","allow":["010.0.0.1"],"office":"10.0.0.0/8"}`
   ) fails _
+}
+
+data Machine is Json {
+  address: Address,
+  interface: Interface,
+  range: Range,
+  name: HostName,
+  host: Host,
+}
+
+test "the other types can be JSON fields too" {
+  text = `{"address":"::FFFF:a00:1","interface":"10.0.0.1/255.0.0.0","range":"::01-::0A",`
+    + `"name":"A.com.","host":"[0::1]"}`
+
+  expect json.encode(json.decode<Machine>(text))
+    == `{"address":"::ffff:10.0.0.1","interface":"10.0.0.1/8","range":"::1-::a",`
+      + `"name":"a.com","host":"::1"}`
+  expect json.decode<Machine>(text.replace("::01-::0A", "::2-::1")) fails _
+  expect json.decode<Machine>(text.replace("A.com.", "10.0.0.1")) fails _
 }
 
 test "a text with stars is worked out to be a network" {

@@ -194,6 +194,20 @@ test "only an entry within the mapped block adds or excludes IPv4 addresses" {
   expect set_of(["::fffe:0:0/96"]).listing() == "::fffe:0:0/95"
 }
 
+test "a mapped exclusion takes addresses from an IPv4 entry" {
+  expect set_of(["10.0.0.*", "!::ffff:10.0.0.128/121"]).listing() == "10.0.0.0/25"
+}
+
+test "no IPv6 address but a mapped one counts as IPv4" {
+  set = set_of(["0.0.0.0/0", "::/0", "!127.*.*.*"])
+  expect set.holds(each("::127.0.0.1", "64:ff9b::7f00:1", "2002:7f00:1::"))
+  expect not set.holds(each("127.0.0.1", "::ffff:127.0.0.1"))
+}
+
+test "subtracting a list of only exclusions does nothing" {
+  expect set_of(["10.0.0.0/8"]).difference(set_of(["!10.0.0.1"])).listing() == "10.0.0.0/8"
+}
+
 test "a list's set combines with one that's made from values" {
   a = set_of(["10.0.0.0-10.0.0.9", "[::1]"])
   b = AddressSet.of(addresses: [Address.parse("::ffff:10.0.0.0")], networks: [

@@ -52,6 +52,28 @@ test "an address with host bits is an interface, and not a network" {
   expect interface.text() == "10.0.0.1/8"
 }
 
+test "an interface may have a mask, and needs a prefix that has no gap" {
+  interface = Interface.parse("2001:DB8::1/ffff:ffff::")
+  expect interface.text() == "2001:db8::1/32"
+  expect interface.network == Network.parse("2001:db8::/32")
+  expect Interface.parse("10.0.0.1") fails :missing_prefix
+  expect Interface.parse("10.0.0.1/255.0.255.0") fails :mask_with_gap
+}
+
+test "an address is in one network of each length that its family has" {
+  expect Network.containing(at("10.1.2.3"), 0) == Network.parse("0.0.0.0/0")
+  expect Network.containing(at("10.1.2.3"), 15) == Network.parse("10.0.0.0/15")
+  expect Network.containing(at("10.1.2.3"), 32) == Network.parse("10.1.2.3/32")
+  expect Network.containing(at("10.1.2.3"), each(-1, 33)) is none
+  expect Network.containing(at("2001:db8::ff"), 121) == Network.parse("2001:db8::80/121")
+  expect Network.containing(at("2001:db8::ff"), 129) is none
+}
+
+test "networks sort by their first addresses, and then from the largest to the smallest" {
+  networks = ["::/0", "10.0.0.0/16", "10.*.*.*", "9.0.0.0/8"].map(text => Network.parse(text))
+  expect "{networks.sorted()}" == "[9.0.0.0/8, 10.0.0.0/8, 10.0.0.0/16, ::/0]"
+}
+
 test "every length reads back, as a number and as a mask" (address: Address) {
   for length in 0..=address.family().bits {
     network = Network.containing(address, length) else panic("the length fits")

@@ -21,6 +21,12 @@ test "a range needs two whole addresses of one family, in order" {
   expect Range.parse("10.0.0.1-::ffff:10.0.0.9") fails :mixed_families
 }
 
+test "ranges sort by their first addresses, and then by their last" {
+  texts = ["::-::1", "10.0.0.2-10.0.0.3", "10.0.0.1-10.0.0.10", "10.0.0.1-10.0.0.9"]
+  expect "{texts.map(text => Range.parse(text)).sorted()}"
+    == "[10.0.0.1-10.0.0.9, 10.0.0.1-10.0.0.10, 10.0.0.2-10.0.0.3, ::-::1]"
+}
+
 test "prefixes, worked by hand" {
   expect prefixes_of("10.0.0.5-10.0.0.20")
     == "10.0.0.5/32 10.0.0.6/31 10.0.0.8/29 10.0.0.16/30 10.0.0.20/32"
