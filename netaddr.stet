@@ -3,8 +3,6 @@
 
 pub module
 
-part src/proofs/netaddr
-
 // A caller's own `must not panic` can't rely on a guard that only a claim proves, so the facts that
 // guards need are stated with `where` and `require`.
 must not panic
@@ -15,9 +13,9 @@ import ./src/endpoint
 import ./src/host_name
 import ./src/list
 import ./src/network
+import ./src/notation
 import ./src/problem
 import ./src/range
-import ./src/stars
 
 pub type BitCount = address.BitCount
 
@@ -31,102 +29,20 @@ pub type Host = endpoint.Host
 pub type HostName = host_name.HostName
 pub type Interface = network.Interface
 pub type Network = network.Network
+pub type Notation = notation.Notation
 pub type Problem = problem.Problem
 pub type Range = range.Range
-
-// What a text turned out to be.
-pub type Notation =
-  | address(Address)
-  | network(Network)
-  | range(Range)
-  | name(HostName)
-  | endpoint(Endpoint)
-
-// Whether the text is one of the ways to write this value.
-pub spec fn Notation.is_written_as(self, text: [u8]) -> Bool {
-  match self {
-    :address(value) => Host.address(value).is_written_as(text)
-    :network(value) => value.is_written_as(text)
-    :range(value) => value.is_written_as(text)
-    :name(value) => value.is_written_as(text)
-    :endpoint(value) => value.is_written_as(text, default_port: none)
-  }
-}
 
 // Works out which form the text uses, and reads it. If only one form will do, call that type's own
 // `parse`, such as `Network.parse`.
 pub fn parse(text: Str) -> Notation fails Problem {
   claim terminates
   claim if succeeds { result.is_written_as(text) }
-  claim every notation: Notation {
-    if notation.is_written_as(text) { succeeds and result == notation }
-  } by {
-    if notation.is_written_as(text) { punctuation_shows_form(notation, text) }
+  claim every value: Notation {
+    if value.is_written_as(text) { succeeds and result == value }
   }
 
-  // Whatever the form, it's read as strictly as its own type reads it.
-  claim if succeeds {
-    match result {
-      :address(found) => Host.parse(text) == :address(found)
-      :network(found) => Network.parse(text) == found
-      :range(found) => Range.parse(text) == found
-      :name(found) => HostName.parse(text) == found
-      :endpoint(found) => Endpoint.parse(text) == found
-    }
-  }
-
-  if endpoint.is_url(text) { fail :url }
-
-  // The punctuation alone picks the form, so a text that's wrong for it is never tried as another.
-  if text.has('/') or stars.is_pattern(text) { return :network(Network.parse(text)) }
-  if has_port(text) { return :endpoint(Endpoint.parse(text)) }
-  if is_range(text) { return :range(Range.parse(text)) }
-  match Host.parse(text) {
-    :address(found) => :address(found)
-    :name(found) => :name(found)
-  }
-}
-
-// An IPv6 address has at least two colons.
-fn has_port(text: Str) -> Bool {
-  claim result == has_port_marks(text)
-
-  proof endpoint.occurrences_of_colon(text)
-  if text.starts_with("[") { text.contains("]:") } else { text.count(":") == 1 }
-}
-
-// Names have hyphens too.
-fn is_range(text: Str) -> Bool {
-  claim result == has_range_marks(text)
-
-  text.has('-') and (text.has(':') or host_name.looks_numeric(text))
-}
-
-pub Notation is Shown, FromText {
-  misfit = "must be an IP address, a network, a range, a host name or a host and a port"
-
-  fn text(self) -> Text {
-    claim @is_written_as(result)
-    claim if self is :address(value) { result == value.text() }
-    claim if self is :network(value) { result == value.text() }
-    claim if self is :range(value) { result == value.text() }
-    claim if self is :name(value) { result == value.text() }
-    claim if self is :endpoint(value) { result == value.text() }
-
-    match self {
-      :address(value) => value.text()
-      :network(value) => value.text()
-      :range(value) => value.text()
-      :name(value) => value.text()
-      :endpoint(value) => value.text()
-    }
-  }
-
-  fn read(text: Str) -> Notation? {
-    claim if parse(text) returns notation { result == some(notation) } else { result is none }
-
-    parse(text) catch _ { none }
-  }
+  notation.parse(text)
 }
 
 // Reads a port by itself, such as 8080.

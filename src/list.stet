@@ -1,10 +1,10 @@
 // Reads the lines of an allow list or a deny list.
 part proofs/list
 
-import ../netaddr { Notation }
 import ./address { Address }
 import ./ipv6
 import ./network { Network, networks_nest }
+import ./notation { Notation }
 import ./problem { Problem }
 import ./range { Range }
 
@@ -195,7 +195,7 @@ fn read_entry(text: Str) -> Range fails Problem {
     }
   }
 
-  range = match netaddr.parse(text) {
+  range = match notation.parse(text) {
     :address(address) => Range.between(address, address)
     :network(network) => Range.between(network.first, network.last())
     :range(found) => found

@@ -80,7 +80,7 @@ test "a refusal gives every bad line, with its reason" {
 test "a malformed entry has the reason that it gets by itself" {
   entry = each("10.0.0.1/8", "1::2::3", "fe80::1%eth0", "::2-::1", "a.com:99999", "[::1", "é")
   problem = reasons(each("{entry}", "!{entry}", " \t{entry}\t# why"))[0].1
-  expect netaddr.parse(entry) fails found and found == problem
+  expect notation.parse(entry) fails found and found == problem
 }
 
 test "a line's reason names what has to be mended" {
@@ -177,7 +177,7 @@ test "a range may be within the mapped block, or span all of it" {
 
 test "outside a list, a range may be partly in the mapped block" {
   range = Range.parse("::ffff:10.0.0.0-::1:0:0:0")
-  expect netaddr.parse(range.text()) == :range(range)
+  expect notation.parse(range.text()) == :range(range)
   expect range.prefixes().size == 7
   expect AddressSet.of(ranges: [range]).listing() == "::1:0:0:0/128"
 }

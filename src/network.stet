@@ -229,7 +229,7 @@ pub Interface is Shown, FromText {
   }
 }
 
-// Every network has one of the marks that `netaddr.parse` looks for, and none is a URL.
+// Every network has one of the marks that `notation.parse` looks for, and none is a URL.
 pub proof fn network_shape(network: Network, text: [u8]) {
   require network.is_written_as(text)
 

@@ -35,9 +35,9 @@ pub proof fn network_is_a_line(network: Network, line: Str) {
   network_is_never_partly_mapped(network)
 }
 
-proof fn spelling_is_read(notation: Notation, text: Str) {
-  require notation.is_written_as(text), text.size <= Size.max_items()
-  claim netaddr.parse(text) == notation
+proof fn spelling_is_read(value: Notation, text: Str) {
+  require value.is_written_as(text), text.size <= Size.max_items()
+  claim notation.parse(text) == value
 }
 
 const mapped_block = Network.starting_at(Address.v6(ipv6.first_mapped), 32)

@@ -1,5 +1,5 @@
 // Shows that each form has the punctuation that `parse` looks for, and that no other form does.
-part of netaddr
+part of notation
 
 spec fn has_network_marks(text: [u8]) -> Bool { text.has('/') or stars.has_pattern_marks(text) }
 
