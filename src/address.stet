@@ -1,6 +1,7 @@
 import u128 { U128 }
 import ./ipv4
 import ./ipv6
+import ./mapped
 import ./problem { Problem }
 
 pub type BitCount = Int where 0 <= it <= 128
@@ -86,7 +87,7 @@ pub fn Address.unmapped(self) -> Address {
     result == self
   }
 
-  if ipv6.mapped_ipv4(@number) is some(number) { Address.v4(number) } else { self }
+  if mapped.to_ipv4(@number) is some(number) { Address.v4(number) } else { self }
 }
 
 pub Address is Shown, FromText {

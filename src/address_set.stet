@@ -2,8 +2,8 @@ part proofs/address_set
 
 import u128 { U128 }
 import ./address { Address, Family }
-import ./ipv6
 import ./list { BadList }
+import ./mapped
 import ./network { Network, networks_nest }
 import ./number_set { NumberSet, Span, any_span_has }
 import ./range { Range, is_within_one }
@@ -14,8 +14,6 @@ import ./range { Range, is_within_one }
 pub type AddressSet { numbers: NumberSet }
 
 AddressSet is Equal
-
-const mapped = Span(ipv6.first_mapped, ipv6.last_mapped)
 
 // ::fffe:0:0/96. Any network that's larger than the mapped block, and spans it, has these too.
 const neighbor = Span(U128 { low: 0xfffe_0000_0000 }, U128 { low: 0xfffe_ffff_ffff })
@@ -75,8 +73,8 @@ pub fn AddressSet.of(
         or ranges.any(range => covers(range.first, range.last, address)))
   }
 
-  all = addresses.map(address => Range.between(address, address))
-    + networks.map(network => Range.between(network.first, network.last()))
+  all = addresses.map(address => Range.of_address(address))
+    + networks.map(network => Range.of_network(network))
     + ranges
 
   AddressSet.of_ranges(all)
@@ -108,20 +106,20 @@ fn add_spans(edit spans: List<Span>, range: Range) {
 
   first = number_of(range.first)
   last = number_of(range.last)
-  is_inside = mapped.first <= first and last <= mapped.last
-  if is_inside or last < mapped.first or mapped.last < first {
-    spans.push(Span(first, last))
-    return
-  }
+  match mapped.overlap(first, last) {
+    :apart | :inside | :exact => spans.push(Span(first, last))
 
-  // It has part of the block and reaches outside it, so only what's outside counts.
-  if first < mapped.first { spans.push(Span(first, U128 { low: mapped.first.low - 1 })) }
-  if mapped.last < last { spans.push(Span(U128 { low: mapped.last.low + 1 }, last)) }
+    // It reaches outside the block, so only what's outside counts.
+    :partial | :spanning => {
+      if first < mapped.first { spans.push(Span(first, mapped.just_before)) }
+      if mapped.last < last { spans.push(Span(mapped.just_after, last)) }
+    }
+  }
 }
 
 fn number_of(address: Address) -> U128 {
   match address.family() {
-    :v4 => U128 { low: mapped.first.low + address.number.low }
+    :v4 => mapped.from_ipv4(u32(address.number.low))
     :v6 => address.number
   }
 }
@@ -299,7 +297,7 @@ fn AddressSet.ranges(self) -> List<Range> {
     if @prints_all_of(other) { is_within_a_range(other, result) }
   }
 
-  block = NumberSet.of([mapped])
+  block = NumberSet.of([Span(mapped.first, mapped.last)])
   v4 = @numbers.intersection(block)
 
   // An IPv6 range runs on through the block if that makes for larger networks.

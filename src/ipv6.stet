@@ -3,6 +3,7 @@ part proofs/ipv6
 
 import u128 { U128 }
 import ./ipv4
+import ./mapped
 import ./problem { Problem }
 
 // The groups on one side of a double colon, or all of them if there isn't one.
@@ -203,23 +204,11 @@ fn read_group(field: [u8]) -> u16 fails Problem {
   u16(value)
 }
 
-// The ends of the mapped block, ::ffff:0:0/96.
-pub const first_mapped = U128 { low: 0xffff_0000_0000 }
-pub const last_mapped = U128 { low: 0xffff_ffff_ffff }
-
-// Returns the IPv4 address in the last 32 bits, if the number is in ::ffff:0:0/96.
-pub fn mapped_ipv4(number: U128) -> u32? {
-  claim (result is not none) == ((number.value() >> 32) == 0xffff)
-  claim if result is some(ending) { number.value() == 0xffff_0000_0000 + ending }
-
-  if number.high == 0 and (number.low >> 32) == 0xffff { u32.wrap(number.low) } else { none }
-}
-
 pub fn text(number: U128) -> Text {
   claim result == canonical(number)
   claim spells(result, number) by { canonical_spells(number, result) }
 
-  if mapped_ipv4(number) is some(ending) { return "::ffff:{ipv4.text(ending)}" }
+  if mapped.to_ipv4(number) is some(ending) { return "::ffff:{ipv4.text(ending)}" }
   groups = to_groups(number)
   (start, end) = longest_zero_run(groups)
   var out = ""

@@ -2,7 +2,7 @@
 part proofs/list
 
 import ./address { Address }
-import ./ipv6
+import ./mapped
 import ./network { Network, networks_nest }
 import ./notation { Notation }
 import ./problem { Problem }
@@ -196,20 +196,21 @@ fn read_entry(text: Str) -> Range fails Problem {
   }
 
   range = match notation.parse(text) {
-    :address(address) => Range.between(address, address)
-    :network(network) => Range.between(network.first, network.last())
+    :address(address) => Range.of_address(address)
+    :network(network) => Range.of_network(network)
     :range(found) => found
     :name(_) | :endpoint(_) => fail :name_or_port_in_list
   }
 
-  (start, end) = (ipv6.first_mapped, ipv6.last_mapped)
-  (first, last) = (range.first.number, range.last.number)
+  // These are the addresses' own numbers, and not those of their mapped forms. An IPv4 address's is
+  // below 2^32, far short of the block, so an IPv4 entry is always apart from it.
+  match mapped.overlap(range.first.number, range.last.number) {
+    :apart | :inside | :spanning => range
 
-  // Published deny lists have this block, and don't mean all of IPv4.
-  if first == start and last == end { fail :whole_mapped_block }
+    // Published deny lists have this block, and don't mean all of IPv4.
+    :exact => fail :whole_mapped_block
 
-  // A set would silently drop the mapped part of these.
-  if first < start <= last < end or start < first <= end < last { fail :partly_mapped_range }
-
-  range
+    // A set would silently drop the mapped part of these.
+    :partial => fail :partly_mapped_range
+  }
 }

@@ -25,6 +25,12 @@ internal fn Range.between(first: Address, last: Address) -> Range {
   Range { first, last }
 }
 
+internal fn Range.of_address(address: Address) -> Range { Range { first: address, last: address } }
+
+internal fn Range.of_network(network: Network) -> Range {
+  Range { first: network.first, last: network.last() }
+}
+
 pub spec fn Range.is_written_as(self, text: [u8]) -> Bool {
   (before, after) = text.cut('-')
   @first.is_written_as(before) and after is some(end) and @last.is_written_as(end)

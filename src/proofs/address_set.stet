@@ -169,6 +169,6 @@ proof fn prefixes_make_a_list(networks: [Network], texts: [Text], text: Str) {
     }
   } by {
     list.network_is_a_line(network, lines[i])
-    prove list.has_entry(lines[i], Range.between(network.first, network.last()))
+    prove list.has_entry(lines[i], Range.of_network(network))
   }
 }

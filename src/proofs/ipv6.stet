@@ -3,7 +3,7 @@ part of ipv6
 
 pub spec fn canonical(number: U128) -> [u8] {
   opaque
-  if mapped_ipv4(number) is some(ending) { return "::ffff:" + ipv4.dotted(ending) }
+  if mapped.to_ipv4(number) is some(ending) { return "::ffff:" + ipv4.dotted(ending) }
   groups = to_groups(number)
   (start, end) = longest_zero_run(groups)
   if end - start < 2 {
@@ -125,7 +125,7 @@ proof fn canonical_spells(number: U128, text: [u8]) {
 
   groups = to_groups(number)
   (start, end) = longest_zero_run(groups)
-  if mapped_ipv4(number) is some(ending) {
+  if mapped.to_ipv4(number) is some(ending) {
     // A mapped address has its double colon at the very start.
     prove groups[5] == 0xffff and groups[6] * 0x1_0000 + groups[7] == ending
     prove lists(ipv4.dotted(ending), groups[6..], true)

@@ -20,9 +20,7 @@ pub proof fn network_is_a_line(network: Network, line: Str) {
   require network.is_written_as(line), line.size <= Size.max_items()
 
   claim not is_exclusion(line)
-  claim is_good(line)
-    or network.first == Address.v6(ipv6.first_mapped)
-      and network.last() == Address.v6(ipv6.last_mapped)
+  claim is_good(line) or is_whole_block(network)
   claim every range: Range {
     has_entry(line, range) == stands_for(:network(network), range)
   }
@@ -31,7 +29,7 @@ pub proof fn network_is_a_line(network: Network, line: Str) {
   no_comment(line, 0)
   prove content_of(line) == line
   spelling_is_read(:network(network), line)
-  prove has_entry(line, Range.between(network.first, network.last()))
+  prove has_entry(line, Range.of_network(network))
   network_is_never_partly_mapped(network)
 }
 
@@ -40,16 +38,17 @@ proof fn spelling_is_read(value: Notation, text: Str) {
   claim notation.parse(text) == value
 }
 
-const mapped_block = Network.starting_at(Address.v6(ipv6.first_mapped), 32)
+spec fn is_whole_block(network: Network) -> Bool {
+  network.first == Address.v6(mapped.first) and network.last() == Address.v6(mapped.last)
+}
 
 // Of two networks that overlap, one is inside the other.
 proof fn network_is_never_partly_mapped(network: Network) {
-  claim may_be_listed(Range.between(network.first, network.last()))
-    or network.first == Address.v6(ipv6.first_mapped)
-      and network.last() == Address.v6(ipv6.last_mapped)
+  claim may_be_listed(Range.of_network(network)) or is_whole_block(network)
 
-  if network.contains(mapped_block.first) { networks_nest(network, mapped_block) }
-  if mapped_block.contains(network.first) { networks_nest(mapped_block, network) }
+  block = Network.starting_at(Address.v6(mapped.first), 32)
+  if network.contains(block.first) { networks_nest(network, block) }
+  if block.contains(network.first) { networks_nest(block, network) }
 }
 
 // A line can't spell two different ranges, since `read_line` returns whichever it spells.
