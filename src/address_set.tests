@@ -67,7 +67,7 @@ test "a set prints its fewest prefixes, one to a line, with IPv4 first" {
   expect AddressSet.of().text() == ""
 }
 
-test "a prefix spans the mapped block just when the set has all of its neighbor" {
+test "a prefix spans the mapped block just when the set has all of the block before it" {
   expect of_network("::/0").text() == "::/0"
   expect of_network("::fffe:0:0/96").text() == "::fffe:0:0/95"
   expect of_network("::fffe:8000:0/97").text() == "::fffe:8000:0/97"
