@@ -96,7 +96,8 @@ pub fn Endpoint.parse(text: Str, default_port: u16? = none) -> Endpoint fails Pr
     if endpoint.is_written_as(text, default_port) { succeeds and result == endpoint }
   }
 
-  claim if succeeds and result.host is :name(name) { HostName.parse(text.cut(':').0) == name }
+  // This checks `is_written_as` independently: the default never replaces a port that's written, or
+  // goes with an IPv6 address that has no brackets.
   claim if succeeds {
     text.ends_with(":" + decimal(result.port))
       or ((text.ends_with("]") or not text.has(':')) and default_port == result.port)

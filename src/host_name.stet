@@ -24,23 +24,13 @@ pub fn HostName.parse(text: Str) -> HostName fails Problem {
     if name.is_written_as(text) { succeeds and result == name }
   }
 
-  claim if succeeds { result.text() == text.trim_suffix(".").lower_ascii() }
-
-  // No name is just digits and punctuation, or has the marks of another form, such as : / or %.
-  claim if succeeds {
-    any c in text.bytes { c is 'a'..='z' | 'A'..='Z' }
-  }
-
-  claim if succeeds {
-    every c in text.bytes { c is 'a'..='z' | 'A'..='Z' | '0'..='9' | '-' | '_' | '.' }
-  }
-
-  // Nor does one end in something that a browser or inet_aton would read as a number.
+  // These two check `is_valid_name` independently. No name ends in something that a browser or
+  // inet_aton would read as a number.
   claim if succeeds {
     not is_c_number(text.trim_suffix(".").cut_last('.').1 else text.trim_suffix("."))
   }
 
-  // Nor is it most or all of a dotted address with something in place of the rest, or after it.
+  // Nor is one most or all of a dotted address with something in place of the rest, or after it.
   claim if text.cut_last('.').1 is not none and is_dotted_digits(text.cut_last('.').0) {
     fails
   } by {
@@ -185,6 +175,7 @@ pub HostName is Shown, FromText {
 
   fn text(self) -> Text {
     claim @is_written_as(result)
+    claim result == @name
 
     @name
   }

@@ -65,7 +65,7 @@ pub fn read(text: [u8]) -> U128 fails Problem {
     if spells(text, number) { succeeds and result == number }
   }
 
-  // Whatever `spells` allows, no dotted number in the text has a leading zero.
+  // This checks `spells` independently: no dotted number in the text has a leading zero.
   claim if succeeds and text.has('.') { ends_dotted(text, u32.wrap(result.low)) } by {
     spelling_ends_strictly(text, result)
   }

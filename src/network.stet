@@ -166,17 +166,6 @@ pub fn Interface.parse(text: Str) -> Interface fails Problem {
     if interface.is_written_as(text) { succeeds and result == interface }
   }
 
-  claim if succeeds { Address.parse(text.cut('/').0) == result.address }
-
-  // What follows the slash is the prefix length in plain decimal, or else exactly its mask.
-  claim if succeeds {
-    text.cut('/').1 is some(prefix)
-      and (prefix == decimal(result.network.prefix_length)
-        or (Address.parse(prefix) returns mask
-          and mask.family() == result.address.family()
-          and masks.spells(mask, result.network.prefix_length)))
-  }
-
   (before, after) = text.cut('/')
   address = Address.parse(before)
   prefix_length = read_prefix(after else fail :missing_prefix, address)

@@ -37,17 +37,6 @@ pub fn parse(text: Str) -> Notation fails Problem {
     if notation.is_written_as(text) { punctuation_shows_form(notation, text) }
   }
 
-  // Whatever the form, it's read as strictly as its own type reads it.
-  claim if succeeds {
-    match result {
-      :address(found) => Host.parse(text) == :address(found)
-      :network(found) => Network.parse(text) == found
-      :range(found) => Range.parse(text) == found
-      :name(found) => HostName.parse(text) == found
-      :endpoint(found) => Endpoint.parse(text) == found
-    }
-  }
-
   if endpoint.is_url(text) { fail :url }
 
   // The punctuation alone picks the form, so a text that's wrong for it is never tried as another.

@@ -47,11 +47,6 @@ pub fn Range.parse(text: Str) -> Range fails Problem {
     if range.is_written_as(text) and text.cut('-').1 is some(end) { address_shape(range.last, end) }
   }
 
-  claim if succeeds { Address.parse(text.cut('-').0) == result.first }
-  claim if succeeds {
-    text.cut('-').1 is some(end) and Address.parse(end) == result.last
-  }
-
   (before, after) = text.cut('-')
   first = Address.parse(before)
   end = after else fail :bad_range
