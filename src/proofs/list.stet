@@ -17,7 +17,7 @@ pub proof fn network_is_bare(network: Network, text: [u8]) {
 }
 
 pub proof fn network_is_a_line(network: Network, line: Str) {
-  require network.is_written_as(line), line.size <= Size.max_items()
+  require network.is_written_as(line)
 
   claim not is_exclusion(line)
   claim is_good(line) or is_whole_block(network)
@@ -34,7 +34,7 @@ pub proof fn network_is_a_line(network: Network, line: Str) {
 }
 
 proof fn spelling_is_read(value: Notation, text: Str) {
-  require value.is_written_as(text), text.size <= Size.max_items()
+  require value.is_written_as(text)
   claim notation.parse(text) == value
 }
 
@@ -53,7 +53,7 @@ proof fn network_is_never_partly_mapped(network: Network) {
 
 // A line can't spell two different ranges, since `read_line` returns whichever it spells.
 pub proof fn good_line_may_be_listed(line: Str, range: Range) {
-  require is_good(line), has_entry(line, range), line.size <= Size.max_items()
+  require is_good(line), has_entry(line, range)
   claim may_be_listed(range)
 
   prove read_line(line) == if is_exclusion(line) { :exclusion(range) } else { :entry(range) }
