@@ -3,8 +3,18 @@
 
 pub module
 
-// A caller's own `must not panic` can't rely on a guard that only a claim proves, so the facts that
-// guards need are stated with `where` and `require`.
+// What a caller's release needs
+//
+// A caller's release proves this package's guards and loops again, without its claims. An edit that
+// breaks one of these rules still passes `stet prove` here, and only test/releases.py and
+// slow/all_releases.py notice.
+// - State a fact that a guard needs with `where` or `require`, or else test it in the code.
+// - State a fact that takes a lemma with `claim` or `proved require`. As a `where` or a `require`,
+//   it would be a guard that a caller's `must not panic` can't prove.
+// - Write a loop's `decreases` in plain numbers, since a caller's `must terminate` can't use a spec
+//   function.
+// - Don't let a type's claim reach a function that has a `proved require`. Every release checks
+//   that claim, but only confirms the `proved require` if the program calls that function.
 must not panic
 
 import ./src/address

@@ -14,6 +14,7 @@ pub table Family | bits: BitCount {
 // An IPv4 or IPv6 address. It keeps nothing of how it was spelled. Addresses sort by their numbers,
 // with all of IPv4 first.
 pub type Address { is_v6: Bool, pub readonly number: U128 }
+  // Guards need this, so it's a `where` (see netaddr.stet).
   where is_v6 or (number.high == 0 and number.low <= 0xffff_ffff)
 
 Address is Ordered
@@ -70,15 +71,15 @@ pub fn Address.family(self) -> Family {
 
 // The other modules work out addresses with this. The number has to fit the family.
 internal fn Address.with_number(self, number: U128) -> Address {
-  // `Interface`'s claim leads here. With a `proved require`, a program that never calls this
-  // couldn't prove that claim, and so couldn't be released.
+  // `Interface`'s claim reaches this, so it can't be a `proved require` (see netaddr.stet).
   require @is_v6 or (number.high == 0 and number.low <= 0xffff_ffff)
 
   Address { ..self, number }
 }
 
 // Turns ::ffff:10.0.0.1 into 10.0.0.1, and leaves other addresses alone. A socket that listens on
-// both families reports IPv4 peers in that form, so call this before you look one up in a list.
+// both families reports IPv4 peers in that form, so call this before you look for one in a network
+// or a range. A set does it for you.
 pub fn Address.unmapped(self) -> Address {
   claim if 0xffff_0000_0000 <= @number.value() <= 0xffff_ffff_ffff {
     result.family() == :v4 and result.number.value() == @number.value() - 0xffff_0000_0000

@@ -90,7 +90,8 @@ spec fn is_one_line(line: [u8]) -> Bool {
     and not line.contains("\u{2029}")
 }
 
-// NOTES.md's rule 13, about entries that have mapped addresses.
+// NOTES.md's rule 13, about entries that have mapped addresses. An IPv4 entry's numbers are all
+// below the block, so it has none.
 pub spec fn may_be_listed(range: Range) -> Bool {
   (first, last) = (range.first.number.value(), range.last.number.value())
   has_some_mapped = first <= 0xffff_ffff_ffff and 0xffff_0000_0000 <= last
@@ -180,6 +181,8 @@ fn has_other_line_end(line: Str) -> Bool {
 fn without_comment(line: Str) -> Str {
   claim result == line[..comment_from(line, 0)]
 
+  // Cutting where the # is found shows a caller's release that no character is split (see
+  // netaddr.stet).
   for at, c in line.bytes {
     if c == '#' and (at == 0 or blanks.has(line[at - 1])) { return line[..at] }
   }

@@ -10,6 +10,7 @@ import ./stars
 // The addresses that begin with the same `prefix_length` bits, such as 10.0.0.0/8. Networks sort by
 // their first addresses, and then from the largest to the smallest.
 pub type Network { pub readonly first: Address, pub readonly prefix_length: BitCount }
+  // Guards need the first rule, and the second takes lemmas to prove (see netaddr.stet).
   where prefix_length <= first.family().bits
   claim @first.number.bit_and(masks.low_bits(@first.family().bits - @prefix_length)) == u128.zero
 
@@ -30,6 +31,7 @@ pub fn Network.containing(address: Address, prefix_length: Int) -> Network? {
 }
 
 internal fn Network.starting_at(first: Address, host_bit_count: BitCount) -> Network {
+  // As with the type's own rules, a guard needs the first, and the second takes lemmas.
   require host_bit_count <= first.family().bits
   proved require first.number.bit_and(masks.low_bits(host_bit_count)) == u128.zero
 

@@ -95,12 +95,15 @@ pub fn Range.prefixes(self) -> List<Network> {
 
     invariant networks.size == 0 or networks[networks.size - 1].last() < rest.first
 
-    // The first address rises. A caller's `must terminate` can't use a spec function to see that.
+    // The first address rises. That's said in plain numbers for a caller (see netaddr.stet).
     decreases (~rest.first.number.high, ~rest.first.number.low)
 
     network = rest.leading_network()
     networks.push(network)
     end = network.last()
+
+    // The end is never greater, but only a claim says so. `>=` shows a caller's release that
+    // there's room to add one (see netaddr.stet).
     if end >= @last { return networks }
     rest = Range { first: @last.with_number(end.number.wrapping_add(U128 { low: 1 })), last: @last }
   }

@@ -1,7 +1,8 @@
 // Lemmas about how a list's lines are spelled.
 part of list
 
-// Whether the text has only what a network is written with, and so nothing that a list looks for.
+// Whether the text has nothing that a list looks for: no blank, #, !, line end or byte order mark.
+// The bounds take in all that a network is written with, and also harmless bytes such as @ and [.
 pub spec fn is_bare(text: [u8]) -> Bool {
   text.size > 0 and every c in text { '.' <= c <= 'f' or c == '*' }
 }
