@@ -23,4 +23,9 @@ test "a number has nothing but digits, and is at most 255" {
   expect read(each("{number}.2.3.4", "1.{number}.3.4", "1.2.3.{number}")) fails :bad_ipv4
 }
 
+test "a text is refused for its first fault" {
+  expect read(each("01.2", "1.02.256.4")) fails :leading_zero
+  expect read(each("1.02", "256.02.3.4")) fails :bad_ipv4
+}
+
 test "what's printed reads back" (number: u32) { expect read(text(number)) == number }
