@@ -17,8 +17,11 @@ pub proof fn network_is_bare(network: Network, text: [u8]) {
   if network.mask().is_written_as(prefix) { address.address_shape(network.mask(), prefix) }
 }
 
+// A proof's texts have no size limit, but real code only takes those of up to `Size.max_items()`.
+// So the three lemmas that lead to a call of it require that. If they didn't, the prover would
+// assume the same limit, but only after a long search.
 pub proof fn network_is_a_line(network: Network, line: Str) {
-  require network.is_written_as(line)
+  require network.is_written_as(line), line.size <= Size.max_items()
 
   claim not is_exclusion(line)
   claim is_good(line) or is_whole_block(network)
@@ -35,7 +38,7 @@ pub proof fn network_is_a_line(network: Network, line: Str) {
 }
 
 proof fn spelling_is_read(value: Notation, text: Str) {
-  require value.is_written_as(text)
+  require value.is_written_as(text), text.size <= Size.max_items()
   claim notation.parse(text) == value
 }
 
@@ -54,7 +57,7 @@ proof fn network_is_never_partly_mapped(network: Network) {
 
 // A line can't spell two different ranges, since `read_line` returns whichever it spells.
 pub proof fn good_line_may_be_listed(line: Str, range: Range) {
-  require is_good(line), has_entry(line, range)
+  require is_good(line), has_entry(line, range), line.size <= Size.max_items()
   claim may_be_listed(range)
 
   prove read_line(line) == if is_exclusion(line) { :exclusion(range) } else { :entry(range) }
