@@ -1,4 +1,5 @@
 import json { Json }
+import ./src/helpers { texts_of }
 
 test "each form is told apart" {
   expect parse(each("192.0.2.1", "2001:db8::1", "[::1]", "::1:80", "::ffff:1.2.3.4")) is :address(_)
@@ -108,23 +109,7 @@ fn reads_back_if_accepted(text: Str) -> Bool {
 }
 
 test "whatever is accepted prints a text that reads back" {
-  for a in pieces {
-    for b in pieces {
-      for c in pieces {
-        for d in pieces { expect reads_back_if_accepted("{a}{b}{c}{d}") }
-      }
-    }
-  }
-}
-
-// Every text of up to four of the parts.
-fn texts_of(parts: [Str]) -> List<Text> {
-  var texts: List<Text> = [""]
-  for _ in 0..4 {
-    texts = [""] + texts.flat_map(text => parts.map(part => "{text}{part}"))
-  }
-
-  texts
+  for text in texts_of(pieces) { expect reads_back_if_accepted(text) }
 }
 
 test "a text is told about URLs just when its first colon is followed by two slashes" {
@@ -218,18 +203,11 @@ fn answer_to(text: Str) -> Text {
 }
 
 test "stars get the same answer as the address and the mask that they're short for" {
-  parts: List<Str> = ["*", "0", "10", "255", "256", "01"]
-  for a in parts {
-    for b in parts {
-      for c in parts {
-        for d in parts {
-          text = "{a}.{b}.{c}.{d}"
-          if not text.has('*') { continue }
-          mask = [a, b, c, d].map(part => if part == "*" { "0" } else { "255" }).join(".")
-          expect answer_to(text) == answer_to("{text.replace("*", "0")}/{mask}")
-        }
-      }
-    }
+  for dotted in texts_of(["*.", "0.", "10.", "255.", "256.", "01."]) {
+    if dotted.count(".") < 4 or not dotted.has('*') { continue }
+    text = dotted.trim_suffix(".")
+    mask = text.split('.').map(part => if part == "*" { "0" } else { "255" }).join(".")
+    expect answer_to(text) == answer_to("{text.replace("*", "0")}/{mask}")
   }
 }
 

@@ -1,4 +1,4 @@
-fn AddressSet.has(self, address: Str) -> Bool { @contains(Address.parse(address)) }
+import ./helpers { has }
 
 fn of_network(text: Str) -> AddressSet { AddressSet.of(networks: [Network.parse(text)]) }
 
@@ -11,14 +11,14 @@ test "a set is made from addresses, networks and ranges of both families" {
     ranges: [Range.parse("a::5-a::9")],
   )
 
-  expect set.has(each("::1", "10.0.0.8", "10.0.0.11", "a::5", "a::9"))
-  expect not set.has(each("::", "0.0.0.1", "10.0.0.7", "10.0.0.12", "::10.0.0.9", "a::4", "a::a"))
+  expect has(set, each("::1", "10.0.0.8", "10.0.0.11", "a::5", "a::9"))
+  expect not has(set, each("::", "0.0.0.1", "10.0.0.7", "10.0.0.12", "::10.0.0.9", "a::4", "a::a"))
   expect not set.is_empty()
   expect AddressSet.of().is_empty()
 }
 
 test "a mapped address is its IPv4 address, in a lookup and in an entry" {
-  expect of_network("10.0.0.0/8").has("::ffff:10.1.2.3")
+  expect has(of_network("10.0.0.0/8"), "::ffff:10.1.2.3")
   expect of_network("::ffff:10.0.0.0/104") == of_network("10.0.0.0/8")
   expect of_range("::ffff:10.0.0.1-::ffff:10.0.0.9") == of_range("10.0.0.1-10.0.0.9")
 }
@@ -29,8 +29,11 @@ test "as a value, the whole mapped block is all of IPv4" {
 }
 
 test "an IPv6 entry that reaches outside the mapped block adds no IPv4 address" {
-  expect not of_network("::/0").has(each("0.0.0.0", "1.2.3.4", "::ffff:1.2.3.4", "255.255.255.255"))
-  expect of_network("::/0").has(each("::", "::fffe:ffff:ffff", "::1:0:0:0"))
+  expect not has(
+    of_network("::/0"),
+    each("0.0.0.0", "1.2.3.4", "::ffff:1.2.3.4", "255.255.255.255"),
+  )
+  expect has(of_network("::/0"), each("::", "::fffe:ffff:ffff", "::1:0:0:0"))
   expect of_range("::fffe:ffff:ffff-::ffff:1.2.3.4") == of_network("::fffe:ffff:ffff/128")
   expect of_range("::ffff:1.2.3.4-::1:0:0:0") == of_network("::1:0:0:0/128")
 }

@@ -1,8 +1,7 @@
 import ./address_set { AddressSet }
+import ./helpers { has }
 
 fn set_of(lines: [Str]) -> AddressSet { AddressSet.parse(lines.join("\n")) }
-
-fn AddressSet.holds(self, address: Str) -> Bool { @contains(Address.parse(address)) }
 
 fn AddressSet.listing(self) -> Text { @prefixes().map(network => network.text()).join(" ") }
 
@@ -29,16 +28,16 @@ test "a list has comments, blank lines, overlaps and exclusions, in any order" {
 
   set = set_of(lines)
   expect set.listing() == "10.0.0.0/25 10.0.1.0/24 2001:db8::/32"
-  expect set.holds(each("10.0.0.127", "::ffff:10.0.1.7"))
-  expect not set.holds(each("10.0.0.128", "10.0.0.200"))
+  expect has(set, each("10.0.0.127", "::ffff:10.0.1.7"))
+  expect not has(set, each("10.0.0.128", "10.0.0.200"))
   expect AddressSet.parse("\u{feff}" + lines.reversed().join("\r\n") + each("", "\r\n")) == set
 }
 
 test "entries and exclusions may have stars" {
   set = set_of(["10.1.2.*", "10.1.3.*  # annex", "10.2.0.0/22", "!10.2.1.*"])
   expect set.listing() == "10.1.2.0/23 10.2.0.0/24 10.2.2.0/23"
-  expect set.holds("::ffff:10.1.3.9")
-  expect not set.holds("10.2.1.9")
+  expect has(set, "::ffff:10.1.3.9")
+  expect not has(set, "10.2.1.9")
   expect set_of(["10.0.0.1", "::1", "!*.*.*.*"]).listing() == "::1/128"
   expect reasons("10.*.0.*\n!010.*.*.*") == [(1, :mask_with_gap), (2, :leading_zero)]
 }
@@ -47,8 +46,8 @@ test "everything but one network" {
   set = set_of(["!10.0.0.0/8", "::/0", "0.0.0.0/0"])
   expect set.listing()
     == "0.0.0.0/5 8.0.0.0/7 11.0.0.0/8 12.0.0.0/6 16.0.0.0/4 32.0.0.0/3 64.0.0.0/2 128.0.0.0/1 ::/0"
-  expect set.holds(each("::ffff:11.0.0.1", "::1"))
-  expect not set.holds("::ffff:10.0.0.1")
+  expect has(set, each("::ffff:11.0.0.1", "::1"))
+  expect not has(set, "::ffff:10.0.0.1")
 }
 
 test "a refusal gives every bad line, with its reason" {
@@ -189,7 +188,7 @@ test "the mapped block may be listed in parts" {
 test "only an entry within the mapped block adds or excludes IPv4 addresses" {
   lines: List<Str> = ["::ffff:10.0.0.0/104", "!::ffff:10.128.0.0-::ffff:10.255.255.255", "!::/0"]
   expect set_of(lines).listing() == "10.0.0.0/9"
-  expect not set_of(["::/0"]).holds(each("1.2.3.4", "::ffff:1.2.3.4"))
+  expect not has(set_of(["::/0"]), each("1.2.3.4", "::ffff:1.2.3.4"))
   expect set_of(["::fffe:ffff:ffff-::1:0:0:0"]).listing() == "::fffe:ffff:ffff/128 ::1:0:0:0/128"
   expect set_of(["::fffe:0:0/96"]).listing() == "::fffe:0:0/95"
 }
@@ -200,8 +199,8 @@ test "a mapped exclusion takes addresses from an IPv4 entry" {
 
 test "no IPv6 address but a mapped one counts as IPv4" {
   set = set_of(["0.0.0.0/0", "::/0", "!127.*.*.*"])
-  expect set.holds(each("::127.0.0.1", "64:ff9b::7f00:1", "2002:7f00:1::"))
-  expect not set.holds(each("127.0.0.1", "::ffff:127.0.0.1"))
+  expect has(set, each("::127.0.0.1", "64:ff9b::7f00:1", "2002:7f00:1::"))
+  expect not has(set, each("127.0.0.1", "::ffff:127.0.0.1"))
 }
 
 test "subtracting a list of only exclusions does nothing" {
