@@ -1,6 +1,8 @@
 import json { Json }
 import ./src/helpers { texts_of }
 
+// Telling the forms apart
+
 test "each form is told apart" {
   expect parse(each("192.0.2.1", "2001:db8::1", "[::1]", "::1:80", "::ffff:1.2.3.4")) is :address(_)
   expect parse(each("10.0.0.0/8", "10.0.0.0/255.0.0.0", "2001:db8::/32")) is :network(_)
@@ -25,26 +27,36 @@ test "outside a set, a mapped address stays IPv6" {
   expect not network.contains(Address.parse("10.0.0.1"))
 }
 
-test "a refusal says what's wrong with the form that was meant" {
-  expect parse("10.0.0.256") fails :bad_ipv4
-  expect parse("1::2::3") fails :bad_ipv6
-  expect parse("10.0.0.1/8") fails :host_bits_set
-  expect parse("10.0.0.0/255.0.255.0") fails :mask_with_gap
-  expect parse("10.0.0.1-9") fails :bad_range
-  expect parse("example.com:99999") fails :bad_port
-  expect parse("[::1") fails :bad_brackets
-  expect parse(each("", "exa mple.com")) fails :bad_host_name
-  expect "{Problem.bad_port}" == "a port is a number from 0 to 65535"
+test "a port by itself" {
+  expect parse_port("8080") == 8080
+  expect parse_port("65536") fails :bad_port
 }
 
-test "a URL is told that URLs aren't read" {
-  text = each("http://example.com", "HTTPS://10.0.0.1:443/a")
-  expect parse(text) fails :url
-  expect Host.parse(text) fails :url
-  expect Endpoint.parse(text) fails :url
-  expect Endpoint.parse(text, default_port: 80) fails :url
-  expect parse("2001:db8:://32") fails :bad_prefix_length
+// Reading back what's printed
+
+const pieces = [
+  "0", "1", "01", "a", "F", "0x", ".", ":", "::", "-", "/", "[", "]", "1.2.3.4", "0.0.0.0",
+]
+
+// Also checks that parse and the type's own parser agree.
+fn reads_back_if_accepted(text: Str) -> Bool {
+  value = parse(text) catch _ { return true }
+  parse(value.text()) == value and match value {
+    :address(found) => Host.parse(text) == :address(found)
+    :network(found) => Network.parse(text) == found
+    :range(found) => Range.parse(text) == found
+    :name(found) => HostName.parse(text) == found
+    :endpoint(found) => Endpoint.parse(text) == found
+  }
 }
+
+test "whatever is accepted prints a text that reads back" {
+  for text in texts_of(pieces) { expect reads_back_if_accepted(text) }
+}
+
+test "any text is refused or reads back" (text: Text) { expect reads_back_if_accepted(text) }
+
+// Refusing loose spellings, wherever an address can be
 
 // Each has a _ where a dotted address goes.
 const places = [
@@ -92,24 +104,27 @@ test "an address with placeholders for some of its parts is refused wherever it 
   }
 }
 
-const pieces = [
-  "0", "1", "01", "a", "F", "0x", ".", ":", "::", "-", "/", "[", "]", "1.2.3.4", "0.0.0.0",
-]
+// Reasons for a refusal
 
-// Also checks that parse and the type's own parser agree.
-fn reads_back_if_accepted(text: Str) -> Bool {
-  value = parse(text) catch _ { return true }
-  parse(value.text()) == value and match value {
-    :address(found) => Host.parse(text) == :address(found)
-    :network(found) => Network.parse(text) == found
-    :range(found) => Range.parse(text) == found
-    :name(found) => HostName.parse(text) == found
-    :endpoint(found) => Endpoint.parse(text) == found
-  }
+test "a refusal says what's wrong with the form that was meant" {
+  expect parse("10.0.0.256") fails :bad_ipv4
+  expect parse("1::2::3") fails :bad_ipv6
+  expect parse("10.0.0.1/8") fails :host_bits_set
+  expect parse("10.0.0.0/255.0.255.0") fails :mask_with_gap
+  expect parse("10.0.0.1-9") fails :bad_range
+  expect parse("example.com:99999") fails :bad_port
+  expect parse("[::1") fails :bad_brackets
+  expect parse(each("", "exa mple.com")) fails :bad_host_name
+  expect "{Problem.bad_port}" == "a port is a number from 0 to 65535"
 }
 
-test "whatever is accepted prints a text that reads back" {
-  for text in texts_of(pieces) { expect reads_back_if_accepted(text) }
+test "a URL is told that URLs aren't read" {
+  text = each("http://example.com", "HTTPS://10.0.0.1:443/a")
+  expect parse(text) fails :url
+  expect Host.parse(text) fails :url
+  expect Endpoint.parse(text) fails :url
+  expect Endpoint.parse(text, default_port: 80) fails :url
+  expect parse("2001:db8:://32") fails :bad_prefix_length
 }
 
 test "a text is told about URLs just when its first colon is followed by two slashes" {
@@ -129,73 +144,11 @@ test "a text is told about URLs just when its first colon is followed by two sla
   }
 }
 
-// NOTES.md's rules for a line's reason, in terms of the words before its comment.
-fn reason_for(line: Str) -> Problem? {
-  all_words = line.words().list()
-  words = all_words[..(all_words.find_where(word => word.starts_with("#")) else all_words.size)]
-  first = try words.first()
-  if first == "!" { return :detached_exclusion }
-  if words.size > 1 { return :blank_in_entry }
-  notation = parse(first.trim_prefix("!")) catch problem { return problem }
-  if notation is :name(_) | :endpoint(_) { :name_or_port_in_list } else { none }
-}
-
-test "a line gets the first reason that fits its words" {
-  for line in texts_of(["!", " ", "\t", "#", ";", "::1", "1.2.3.4/33", "a", "://"]) {
-    var given: Problem? = none
-    _ = AddressSet.parse(line) catch refusal { given = refusal.lines[0].problem }
-    expect given == reason_for(line)
-  }
-}
-
-test "any text is refused or reads back" (text: Text) { expect reads_back_if_accepted(text) }
-
-test "a port by itself" {
-  expect parse_port("8080") == 8080
-  expect parse_port("65536") fails :bad_port
-}
-
-data Settings is Json { listen: Endpoint, allow: List<Notation>, office: Network }
-
-test "a configuration file's fields are read as strictly, and written canonically" {
-  settings =
-    json.decode<Settings>(`{"listen":"[0::0]:80","allow":["A.com"],"office":"10.0.0.0/255.0.0.0"}`)
-  expect json.encode(settings) == `{"listen":"[::]:80","allow":["a.com"],"office":"10.0.0.0/8"}`
-  expect json.decode<Settings>(
-    `{"listen":"[::]:80","allow":["010.0.0.1"],"office":"10.0.0.0/8"}`
-  ) fails _
-}
-
-data Machine is Json {
-  address: Address,
-  interface: Interface,
-  range: Range,
-  name: HostName,
-  host: Host,
-}
-
-test "the other types can be JSON fields too" {
-  text = `{"address":"::FFFF:a00:1","interface":"10.0.0.1/255.0.0.0","range":"::01-::0A",`
-    + `"name":"A.com.","host":"[0::1]"}`
-
-  expect json.encode(json.decode<Machine>(text))
-    == `{"address":"::ffff:10.0.0.1","interface":"10.0.0.1/8","range":"::1-::a",`
-      + `"name":"a.com","host":"::1"}`
-  expect json.decode<Machine>(text.replace("::01-::0A", "::2-::1")) fails _
-  expect json.decode<Machine>(text.replace("A.com.", "10.0.0.1")) fails _
-}
+// Stars
 
 test "a text with stars is worked out to be a network" {
   text = each("192.168.1.*", "172.16.*.*", "10.*.*.*", "10.0.0.*", "0.*.*.*", "*.*.*.*")
   expect parse(text) == :network(Network.parse(text))
-}
-
-test "a JSON field may have stars, and is written without them" {
-  settings =
-    json.decode<Settings>(`{"listen":"a:80","allow":["192.168.1.*"],"office":"192.168.1.*"}`)
-  expect settings.allow == [:network(settings.office)]
-  expect json.encode(settings)
-    == `{"listen":"a:80","allow":["192.168.1.0/24"],"office":"192.168.1.0/24"}`
 }
 
 fn answer_to(text: Str) -> Text {
@@ -250,4 +203,44 @@ test "a bad text with a star is refused as the form that it resembles" {
   expect parse(
     each("*.example.com", "*.163.com", "*.*.example.com", "*.my-db.example.*", "*", "*.*", "*.*.*.")
   ) fails :bad_host_name
+}
+
+// JSON fields
+
+data Settings is Json { listen: Endpoint, allow: List<Notation>, office: Network }
+
+test "a configuration file's fields are read as strictly, and written canonically" {
+  settings =
+    json.decode<Settings>(`{"listen":"[0::0]:80","allow":["A.com"],"office":"10.0.0.0/255.0.0.0"}`)
+  expect json.encode(settings) == `{"listen":"[::]:80","allow":["a.com"],"office":"10.0.0.0/8"}`
+  expect json.decode<Settings>(
+    `{"listen":"[::]:80","allow":["010.0.0.1"],"office":"10.0.0.0/8"}`
+  ) fails _
+}
+
+test "a JSON field may have stars, and is written without them" {
+  settings =
+    json.decode<Settings>(`{"listen":"a:80","allow":["192.168.1.*"],"office":"192.168.1.*"}`)
+  expect settings.allow == [:network(settings.office)]
+  expect json.encode(settings)
+    == `{"listen":"a:80","allow":["192.168.1.0/24"],"office":"192.168.1.0/24"}`
+}
+
+data Machine is Json {
+  address: Address,
+  interface: Interface,
+  range: Range,
+  name: HostName,
+  host: Host,
+}
+
+test "the other types can be JSON fields too" {
+  text = `{"address":"::FFFF:a00:1","interface":"10.0.0.1/255.0.0.0","range":"::01-::0A",`
+    + `"name":"A.com.","host":"[0::1]"}`
+
+  expect json.encode(json.decode<Machine>(text))
+    == `{"address":"::ffff:10.0.0.1","interface":"10.0.0.1/8","range":"::1-::a",`
+      + `"name":"a.com","host":"::1"}`
+  expect json.decode<Machine>(text.replace("::01-::0A", "::2-::1")) fails _
+  expect json.decode<Machine>(text.replace("A.com.", "10.0.0.1")) fails _
 }

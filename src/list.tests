@@ -1,5 +1,5 @@
 import ./address_set { AddressSet }
-import ./helpers { has }
+import ./helpers { has, texts_of }
 
 fn set_of(lines: [Str]) -> AddressSet { AddressSet.parse(lines.join("\n")) }
 
@@ -109,6 +109,25 @@ test "only one ! excludes, and only directly before an entry" {
   expect reasons(each("!!::1", "::1!", "!#::1")) == [(1, :bad_ipv6)]
   expect reasons(each("!\t::1", "! # why", "! a://b c")) == [(1, :detached_exclusion)]
   expect set_of(["::/127", "\t !::1 #!::"]).listing() == "::/128"
+}
+
+// NOTES.md's rules for a line's reason, in terms of the words before its comment.
+fn reason_for(line: Str) -> Problem? {
+  all_words = line.words().list()
+  words = all_words[..(all_words.find_where(word => word.starts_with("#")) else all_words.size)]
+  first = try words.first()
+  if first == "!" { return :detached_exclusion }
+  if words.size > 1 { return :blank_in_entry }
+  value = notation.parse(first.trim_prefix("!")) catch problem { return problem }
+  if value is :name(_) | :endpoint(_) { :name_or_port_in_list } else { none }
+}
+
+test "a line gets the first reason that fits its words" {
+  for line in texts_of(["!", " ", "\t", "#", ";", "::1", "1.2.3.4/33", "a", "://"]) {
+    var given: Problem? = none
+    _ = AddressSet.parse(line) catch refusal { given = refusal.lines[0].problem }
+    expect given == reason_for(line)
+  }
 }
 
 test "a CR is only allowed just before an LF" {
