@@ -19,20 +19,28 @@ LANDMARKS = {
 }
 
 
-def run(*args, stdin="", code=0):
-    started = time.monotonic()
-    done = subprocess.run([demo, *args], input=stdin, capture_output=True, text=True, timeout=60)
-    assert done.returncode == code, (args, done.stdout[:200], done.stderr[:200])
+class Demo:
+    """Builds the lists demo in a folder, which also holds the lists that it's given."""
 
-    # The promise is a few seconds for each step. This leaves room for a slow machine.
-    assert time.monotonic() - started < 20, args
-    return done.stdout.removesuffix("\n")
+    def __init__(self, folder):
+        self.folder = folder
+        self.program = folder / "lists"
+        subprocess.run(["stet", "build", "demo/lists.stet", "-o", self.program], check=True)
 
+    def run(self, *args, stdin="", code=0):
+        command = [self.program, *args]
+        started = time.monotonic()
+        done = subprocess.run(command, input=stdin, capture_output=True, text=True, timeout=60)
+        assert done.returncode == code, (args, done.stdout[:200], done.stderr[:200])
 
-def save(name, lines):
-    path = folder / name
-    path.write_text("\n".join(lines), encoding="utf-8")
-    return path
+        # The promise is a few seconds for each step. This leaves room for a slow machine.
+        assert time.monotonic() - started < 20, args
+        return done.stdout.removesuffix("\n")
+
+    def save(self, name, lines):
+        path = self.folder / name
+        path.write_text("\n".join(lines), encoding="utf-8")
+        return path
 
 
 def dotted(number):
@@ -91,7 +99,7 @@ def covers(entry, bits, number):
     return bits == entry_bits and first <= number <= last
 
 
-def random_list(name):
+def random_list(demo, name):
     """Returns a list's file, a test of whether it has an address, and its entries."""
     lines, included, excluded = [], [], []
     for _ in range(rng.randint(0, 8)):
@@ -104,7 +112,7 @@ def random_list(name):
         is_included = any(covers(entry, *address) for entry in included)
         return is_included and not any(covers(entry, *address) for entry in excluded)
 
-    return save(name, lines), has, included + excluded
+    return demo.save(name, lines), has, included + excluded
 
 
 def edges_of(entries):
@@ -132,29 +140,30 @@ def text_of(has, edges):
     return "\n".join(by_halving(has, edges, 32, 0, 0) + by_halving(has, edges, 128, 0, 0))
 
 
-def check_random_pair():
-    a, in_a, a_entries = random_list("a")
-    b, in_b, b_entries = random_list("b")
+def check_random_pair(demo):
+    a, in_a, a_entries = random_list(demo, "a")
+    b, in_b, b_entries = random_list(demo, "b")
     edges = edges_of(a_entries + b_entries)
     lists = a.read_text(), b.read_text()
     text = text_of(in_a, edges)
-    assert run("show", a) == text, lists
-    assert run("show", save("again", [text])) == text, lists
-    assert run("union", a, b) == text_of(lambda *x: in_a(*x) or in_b(*x), edges), lists
-    assert run("intersection", a, b) == text_of(lambda *x: in_a(*x) and in_b(*x), edges), lists
-    assert run("difference", a, b) == text_of(lambda *x: in_a(*x) and not in_b(*x), edges), lists
+    assert demo.run("show", a) == text, lists
+    assert demo.run("show", demo.save("again", [text])) == text, lists
+    assert demo.run("union", a, b) == text_of(lambda *x: in_a(*x) or in_b(*x), edges), lists
+    assert demo.run("intersection", a, b) == text_of(lambda *x: in_a(*x) and in_b(*x), edges), lists
+    only_in_a = text_of(lambda *x: in_a(*x) and not in_b(*x), edges)
+    assert demo.run("difference", a, b) == only_in_a, lists
     missing = text_of(lambda *x: in_b(*x) and not in_a(*x), edges)
-    assert run("contains", a, b) == str(not missing).lower(), lists
+    assert demo.run("contains", a, b) == str(not missing).lower(), lists
 
     peers = [(bits, random_number(bits)) for bits in [32, 128, 128] * 30]
-    answers = run("lookup", a, stdin="".join(f"{FAMILIES[bits](n)}\n" for bits, n in peers))
+    answers = demo.run("lookup", a, stdin="".join(f"{FAMILIES[bits](n)}\n" for bits, n in peers))
     assert answers.split() == [str(in_a(*peer)).lower() for peer in peers], lists
 
 
-def check_refused_entries():
+def check_refused_entries(demo):
     entries = [random_entry() for _ in range(20_000)]
-    path = save("mixed", [rng.choice(["", "!"]) + text for text, _ in entries])
-    refusal = dict(line.split(": ", 1) for line in run("show", path, code=1).split("\n"))
+    path = demo.save("mixed", [rng.choice(["", "!"]) + text for text, _ in entries])
+    refusal = dict(line.split(": ", 1) for line in demo.run("show", path, code=1).split("\n"))
     for number, (text, entry) in enumerate(entries, 1):
         given, wanted = refusal.get(f"line {number}"), reason_against(entry)
         assert (given and wanted in given) if wanted else given is None, (text, given)
@@ -166,48 +175,46 @@ def shuffled(lines):
     return lines
 
 
-def check_huge_lists():
+def check_huge_lists(demo):
     addresses = [dotted((10 << 24) + i) for i in range(MILLION)]
     evens_text = "\n".join(f"{address}/32" for address in addresses[::2])
-    every = save("every", shuffled(addresses))
-    evens = save("evens", shuffled(["10.0.0.0/12", *(f"!{odd}" for odd in addresses[1::2])]))
-    odds = save("odds", reversed(addresses[1::2]))
-    assert run("show", every) == "10.0.0.0/12"
-    assert run("show", evens) == evens_text
-    assert run("union", evens, odds) == "10.0.0.0/12"
-    assert run("intersection", evens, odds) == ""
-    assert run("difference", evens, odds) == evens_text
-    assert run("contains", evens, evens) == "true"
+    every = demo.save("every", shuffled(addresses))
+    evens = demo.save("evens", shuffled(["10.0.0.0/12", *(f"!{odd}" for odd in addresses[1::2])]))
+    odds = demo.save("odds", reversed(addresses[1::2]))
+    assert demo.run("show", every) == "10.0.0.0/12"
+    assert demo.run("show", evens) == evens_text
+    assert demo.run("union", evens, odds) == "10.0.0.0/12"
+    assert demo.run("intersection", evens, odds) == ""
+    assert demo.run("difference", evens, odds) == evens_text
+    assert demo.run("contains", evens, evens) == "true"
 
     peers = "".join(f"::ffff:{address}\n" for address in addresses)
-    assert run("lookup", evens, stdin=peers).split() == ["true", "false"] * (MILLION // 2)
+    assert demo.run("lookup", evens, stdin=peers).split() == ["true", "false"] * (MILLION // 2)
 
     # No two of these IPv6 networks touch, so each is a prefix.
     networks = [f"2001:{1 + i // 1024:x}:{1 + i % 1024:x}:1::/64" for i in range(MILLION)]
-    scattered = save("scattered", shuffled(networks))
-    assert run("union", scattered, scattered) == "\n".join(networks)
+    scattered = demo.save("scattered", shuffled(networks))
+    assert demo.run("union", scattered, scattered) == "\n".join(networks)
 
-    stars = save("stars", shuffled(starred((16 << 24) + (i << 8), 1) for i in range(MILLION)))
-    assert run("show", stars) == "16.0.0.0/4"
+    stars = demo.save("stars", shuffled(starred((16 << 24) + (i << 8), 1) for i in range(MILLION)))
+    assert demo.run("show", stars) == "16.0.0.0/4"
 
-    refusal = run("show", save("names", ["a.com"] * MILLION), code=1).split("\n")
+    refusal = demo.run("show", demo.save("names", ["a.com"] * MILLION), code=1).split("\n")
     assert refusal == [f"line {i + 1}: a list takes no host names or ports" for i in range(MILLION)]
 
 
-def check_huge_lines():
+def check_huge_lines(demo):
     for unit in [" ", "#", " #", "#…", "\n", "\r\n"]:
-        assert run("show", save("huge", [unit * 4_000_000])) == ""
+        assert demo.run("show", demo.save("huge", [unit * 4_000_000])) == ""
     for unit in ["!", "! ", "://", "1#", "1 ", "\r", "#\u2028"]:
-        refusal = run("show", save("huge", [unit * 4_000_000]), code=1)
+        refusal = demo.run("show", demo.save("huge", [unit * 4_000_000]), code=1)
         assert refusal.startswith("line 1: ") and len(refusal) < 100, refusal[:200]
 
 
-with tempfile.TemporaryDirectory() as temporary:
-    folder = pathlib.Path(temporary)
-    demo = folder / "lists"
-    subprocess.run(["stet", "build", "demo/lists.stet", "-o", demo], check=True)
+with tempfile.TemporaryDirectory() as folder:
+    built = Demo(pathlib.Path(folder))
     for _ in range(250):
-        check_random_pair()
-    check_refused_entries()
-    check_huge_lists()
-    check_huge_lines()
+        check_random_pair(built)
+    check_refused_entries(built)
+    check_huge_lists(built)
+    check_huge_lines(built)
