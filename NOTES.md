@@ -73,7 +73,7 @@
 - Lines are numbered from 1, and the last may lack its line end. One byte order mark at the very
   start is skipped.
 - A `#` at a line's start, or after a space or a tab, begins a comment. Spaces and tabs around an
-  entry are ignored, as are blank lines. Entries may repeat or overlap.
+  entry are ignored, as are blank lines. Entries may repeat or overlap, and a list may have none.
 - A refusal's text has a line such as `line 3: ` and the reason for each bad line, with no line end
   after the last. No reason repeats the list's text.
 - A bad line has the first of these reasons that fits:
@@ -88,9 +88,6 @@
     has to be split.
 
 ### Sets
-- A list with no entries, or only exclusions, is the empty set.
-- No IPv6 address but a mapped one counts as IPv4. So `!127.0.0.0/8` doesn't exclude `::127.0.0.1`, or
-  its NAT64 or 6to4 form.
 - In a set that's made from values, the whole mapped block is all of IPv4.
 - A set's text is its prefixes, one to a line, with no line end after the last.
 - Reading a list of a million entries, combining two such sets, or making a million lookups in one
