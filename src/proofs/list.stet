@@ -33,7 +33,6 @@ pub proof fn network_is_a_line(network: Network, line: Str) {
   no_comment(line, 0)
   prove content_of(line) == line
   spelling_is_read(:network(network), line)
-  prove has_entry(line, Range.of_network(network))
   network_is_never_partly_mapped(network)
 }
 
@@ -52,7 +51,6 @@ proof fn network_is_never_partly_mapped(network: Network) {
 
   block = Network.starting_at(Address.v6(mapped.first), 32)
   if network.contains(block.first) { networks_nest(network, block) }
-  if block.contains(network.first) { networks_nest(block, network) }
 }
 
 // A line can't spell two different ranges, since `read_line` returns whichever it spells.
