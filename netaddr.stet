@@ -15,6 +15,11 @@ pub module
 //   function.
 // - Don't let a type's claim reach a function that has a `proved require`. Every release checks
 //   that claim, but only confirms the `proved require` if the program calls that function.
+//
+// A caller that saves these types also keeps a copy of all the code that their `read` and `text`
+// reach. Comments and claims may change, and functions may be moved or renamed. But any other edit
+// to that code, or moving a type to another module, can stop the caller from building until its
+// author has confirmed the change with `stet accept`. No test here notices that.
 must not panic
 
 import ./src/address

@@ -21,34 +21,20 @@ pub fn read(text: [u8]) -> u32 fails Problem {
     if text == dotted(number) { succeeds and result == number }
   }
 
-  (a, b, c, d) = read_parts(text, read_byte)
-  join(a, b, c, d)
+  (a, after_a) = read_before_dot(text)
+  (b, after_b) = read_before_dot(after_a)
+  (c, after_c) = read_before_dot(after_b)
+  d = read_byte(after_c)
+  a * 0x100_0000 + b * 0x1_0000 + c * 0x100 + d
 }
 
-// Reads the four parts between the dots. It goes from the left, so a text is refused for its first
-// fault, whether that's a bad part or a missing dot.
-pub fn read_parts<Part: Plain>(
-  text: [u8],
-  read_part: pure fn([u8]) -> Part fails Problem,
-) -> (Part, Part, Part, Part) fails Problem {
-  (field_a, after_a) = cut_at_dot(text)
-  a = read_part(field_a)
-  (field_b, after_b) = cut_at_dot(after_a)
-  b = read_part(field_b)
-  (field_c, after_c) = cut_at_dot(after_b)
-  (a, b, read_part(field_c), read_part(after_c))
-}
-
-fn cut_at_dot(text: [u8]) -> ([u8], [u8]) fails Problem {
+fn read_before_dot(text: [u8]) -> (u32, [u8]) fails Problem {
   (field, after) = text.cut('.')
-  (field, after else fail :bad_ipv4)
+  rest = after else fail :bad_ipv4
+  (read_byte(field), rest)
 }
 
-pub fn read_byte(text: [u8]) -> u8 fails Problem { u8(digits.read(text, 255, :bad_ipv4)) }
-
-pub fn join(a: u8, b: u8, c: u8, d: u8) -> u32 {
-  u32(a) * 0x100_0000 + u32(b) * 0x1_0000 + u32(c) * 0x100 + u32(d)
-}
+fn read_byte(text: [u8]) -> u32 fails Problem { digits.read(text, 255, :bad_ipv4) }
 
 pub fn text(number: u32) -> Text {
   claim result == dotted(number)

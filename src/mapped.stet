@@ -17,7 +17,8 @@ pub fn to_ipv4(number: U128) -> u32? {
   claim (result is not none) == ((number.value() >> 32) == 0xffff)
   claim if result is some(ending) { number.value() == 0xffff_0000_0000 + ending }
 
-  if first <= number <= last { u32.wrap(number.low) } else { none }
+  // Printing an address reaches this, so its code stays as it is (see netaddr.stet).
+  if number.high == 0 and (number.low >> 32) == 0xffff { u32.wrap(number.low) } else { none }
 }
 
 // How a run of numbers meets the block.

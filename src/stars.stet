@@ -1,5 +1,5 @@
 // The text of an IPv4 network that's written with stars, such as 192.168.1.*.
-import ./ipv4
+import ./digits
 import ./problem { Problem }
 
 // Whether the text has four parts, each digits or a star, and at least one star. Its numbers and
@@ -45,17 +45,31 @@ spec fn part_text(part: Masked) -> [u8] {
   if part.mask == 0 { "*" } else { decimal(part.number) }
 }
 
+// This and `read_before_dot` follow ipv4.stet's. Sharing them would change the code that reads
+// saved values, which stops some callers from building (see netaddr.stet).
 pub fn read(text: [u8]) -> Masked fails Problem {
   claim if succeeds { result.is_written_as(text) }
   claim every masked: Masked {
     if masked.is_written_as(text) { succeeds and result == masked }
   }
 
-  (a, b, c, d) = ipv4.read_parts(text, read_part)
-  Masked { number: ipv4.join(a.0, b.0, c.0, d.0), mask: ipv4.join(a.1, b.1, c.1, d.1) }
+  (a, after_a) = read_before_dot(text)
+  (b, after_b) = read_before_dot(after_a)
+  (c, after_c) = read_before_dot(after_b)
+  d = read_part(after_c)
+  Masked {
+    number: a.number * 0x100_0000 + b.number * 0x1_0000 + c.number * 0x100 + d.number,
+    mask: a.mask * 0x100_0000 + b.mask * 0x1_0000 + c.mask * 0x100 + d.mask,
+  }
 }
 
-// Returns the part's byte in the address, and its byte in the mask.
-fn read_part(text: [u8]) -> (u8, u8) fails Problem {
-  if text == "*" { (0, 0) } else { (ipv4.read_byte(text), 255) }
+fn read_before_dot(text: [u8]) -> (Masked, [u8]) fails Problem {
+  (field, after) = text.cut('.')
+  rest = after else fail :bad_ipv4
+  (read_part(field), rest)
+}
+
+fn read_part(text: [u8]) -> Masked fails Problem {
+  if text == "*" { return Masked { number: 0, mask: 0 } }
+  Masked { number: digits.read(text, 255, :bad_ipv4), mask: 255 }
 }
