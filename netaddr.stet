@@ -3,6 +3,8 @@
 
 pub module
 
+part src/notation  // It has `Notation` and `parse`.
+
 // What a caller's release needs
 //
 // A caller's release proves this package's guards and loops again, without its claims. An edit that
@@ -18,8 +20,8 @@ pub module
 //
 // A caller that saves these types also keeps a copy of all the code that their `read` and `text`
 // reach. Comments and claims may change, and functions may be moved or renamed. But any other edit
-// to that code, or moving a type to another module, can stop the caller from building until its
-// author has confirmed the change with `stet accept`. No test here notices that.
+// to that code, even adding `pub`, or moving a type to another module, can stop the caller from
+// building until its author has confirmed the change with `stet accept`. No test here notices that.
 must not panic
 
 import ./src/address
@@ -28,9 +30,10 @@ import ./src/endpoint
 import ./src/host_name
 import ./src/list
 import ./src/network
-import ./src/notation
 import ./src/problem
+import ./src/proofs/forms { has_network_marks, has_port_marks, has_range_marks }
 import ./src/range
+import ./src/stars
 
 pub type BitCount = address.BitCount
 
@@ -44,21 +47,8 @@ pub type Host = endpoint.Host
 pub type HostName = host_name.HostName
 pub type Interface = network.Interface
 pub type Network = network.Network
-pub type Notation = notation.Notation
 pub type Problem = problem.Problem
 pub type Range = range.Range
-
-// Works out which form the text uses, and reads it. If only one form will do, call that type's own
-// `parse`, such as `Network.parse`.
-pub fn parse(text: Str) -> Notation fails Problem {
-  claim terminates
-  claim if succeeds { result.is_written_as(text) }
-  claim every value: Notation {
-    if value.is_written_as(text) { succeeds and result == value }
-  }
-
-  notation.parse(text)
-}
 
 // Reads a port by itself, such as 8080.
 pub fn parse_port(text: Str) -> u16 fails Problem {

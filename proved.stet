@@ -242,10 +242,32 @@ pub proof fn lists_with_the_same_lines_are_alike(a: Str, b: Str) {
   }
 }
 
+// A list reads an entry just as `netaddr.parse` does, and then refuses a name or a port.
+pub proof fn an_entry_is_read_as_it_is_by_itself(entry: Str) {
+  claim if netaddr.parse(entry) fails problem {
+    list.read_addresses(entry) fails reason and reason == problem
+  }
+
+  claim if netaddr.parse(entry) returns notation {
+    match notation {
+      :address(address) => list.read_addresses(entry) returns range
+        and range.first == address
+        and range.last == address
+      :network(network) => list.read_addresses(entry) returns range
+        and range.first == network.first
+        and range.last == network.last()
+      :range(range) => list.read_addresses(entry) == range
+      :name(_) | :endpoint(_) => list.read_addresses(entry) fails :name_or_port_in_list
+    }
+  }
+}
+
 pub proof fn a_list_takes_no_entry_that_is_refused_by_itself(text: Str, line: Str, entry: Str) {
   require text.lines().has(line), list.content_of(line).size > 0, entry == list.entry_of(line)
 
   claim if netaddr.parse(entry) fails _ { AddressSet.parse(text) fails _ }
+
+  an_entry_is_read_as_it_is_by_itself(entry)
 }
 
 // No part of an entry or an exclusion is silently lost, unless it spans the whole mapped block.

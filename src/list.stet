@@ -2,11 +2,14 @@
 part proofs/list
 
 import ./address { Address }
+import ./endpoint { Endpoint, Host }
+import ./host_name
 import ./mapped
 import ./network { Network, networks_nest }
-import ./notation { Notation }
 import ./problem { Problem }
+import ./proofs/forms
 import ./range { Range }
+import ./stars
 
 // Why a list was refused. It has every bad line, in order.
 pub data BadList { lines: List<BadLine> }
@@ -61,19 +64,17 @@ pub spec fn entry_of(line: [u8]) -> [u8] {
 // Whether the line's entry spells just these addresses.
 pub spec fn has_entry(line: [u8], range: Range) -> Bool { spells(entry_of(line), range) }
 
+// Whether the entry is an address, a network or a range with just these addresses.
 spec fn spells(entry: [u8], range: Range) -> Bool {
-  any notation: Notation {
-    notation.is_written_as(entry) and stands_for(notation, range)
-  }
+  (range.first == range.last and Host.address(range.first).is_written_as(entry))
+    or (any network: Network {
+      network.is_written_as(entry) and has_same_ends(network, range)
+    })
+    or range.is_written_as(entry)
 }
 
-spec fn stands_for(notation: Notation, range: Range) -> Bool {
-  match notation {
-    :address(address) => range.first == address and range.last == address
-    :network(network) => range.first == network.first and range.last == network.last()
-    :range(written) => range == written
-    :name(_) | :endpoint(_) => false
-  }
+spec fn has_same_ends(network: Network, range: Range) -> Bool {
+  range.first == network.first and range.last == network.last()
 }
 
 pub spec fn is_good(line: [u8]) -> Bool {
@@ -198,12 +199,7 @@ fn read_entry(text: Str) -> Range fails Problem {
     }
   }
 
-  range = match notation.parse(text) {
-    :address(address) => Range.of_address(address)
-    :network(network) => Range.of_network(network)
-    :range(found) => found
-    :name(_) | :endpoint(_) => fail :name_or_port_in_list
-  }
+  range = read_addresses(text)
 
   // These are the addresses' own numbers, and not those of their mapped forms. An IPv4 address's is
   // below 2^32, far short of the block, so an IPv4 entry is always apart from it.
@@ -216,4 +212,31 @@ fn read_entry(text: Str) -> Range fails Problem {
     // A set would silently drop the mapped part of these.
     :partial => fail :partly_mapped_range
   }
+}
+
+// Picks the form as `netaddr.parse` does, which can't be called from here, since netaddr.stet
+// imports this module. proved.stet shows that the two agree, even on their reasons.
+pub fn read_addresses(text: Str) -> Range fails Problem {
+  claim if succeeds { spells(text, result) }
+  claim every range: Range {
+    if spells(text, range) { succeeds and result == range }
+  } by {
+    entry_punctuation(text, range)
+  }
+
+  if endpoint.is_url(text) { fail :url }
+  if text.has('/') or stars.is_pattern(text) { return Range.of_network(Network.parse(text)) }
+  proof endpoint.occurrences_of_colon(text)
+  has_port = if text.starts_with("[") { text.contains("]:") } else { text.count(":") == 1 }
+  prove has_port == forms.has_port_marks(text)
+  if has_port {
+    _ = Endpoint.parse(text)  // A malformed one keeps its own reason.
+    fail :name_or_port_in_list
+  }
+
+  is_range = text.has('-') and (text.has(':') or host_name.looks_numeric(text))
+  prove is_range == forms.has_range_marks(text)
+  if is_range { return Range.parse(text) }
+  :address(address) = Host.parse(text) else fail :name_or_port_in_list
+  Range.of_address(address)
 }

@@ -1,3 +1,4 @@
+import ../netaddr
 import ./address_set { AddressSet }
 import ./helpers { has, texts_of }
 
@@ -79,7 +80,7 @@ test "a refusal gives every bad line, with its reason" {
 test "a malformed entry has the reason that it gets by itself" {
   entry = each("10.0.0.1/8", "1::2::3", "fe80::1%eth0", "::2-::1", "a.com:99999", "[::1", "é")
   problem = reasons(each("{entry}", "!{entry}", " \t{entry}\t# why"))[0].1
-  expect notation.parse(entry) fails found and found == problem
+  expect netaddr.parse(entry) fails found and found == problem
 }
 
 test "a line's reason names what has to be mended" {
@@ -118,8 +119,8 @@ fn reason_for(line: Str) -> Problem? {
   first = try words.first()
   if first == "!" { return :detached_exclusion }
   if words.size > 1 { return :blank_in_entry }
-  value = notation.parse(first.trim_prefix("!")) catch problem { return problem }
-  if value is :name(_) | :endpoint(_) { :name_or_port_in_list } else { none }
+  notation = netaddr.parse(first.trim_prefix("!")) catch problem { return problem }
+  if notation is :name(_) | :endpoint(_) { :name_or_port_in_list } else { none }
 }
 
 test "a line gets the first reason that fits its words" {
@@ -195,7 +196,7 @@ test "a range may be within the mapped block, or span all of it" {
 
 test "outside a list, a range may be partly in the mapped block" {
   range = Range.parse("::ffff:10.0.0.0-::1:0:0:0")
-  expect notation.parse(range.text()) == :range(range)
+  expect netaddr.parse(range.text()) == :range(range)
   expect range.prefixes().size == 7
   expect AddressSet.of(ranges: [range]).listing() == "::1:0:0:0/128"
 }

@@ -1,13 +1,7 @@
-// Works out which form a text uses, and reads it as that form.
-part proofs/notation
-
-import ./address { Address }
-import ./endpoint { Endpoint, Host }
-import ./host_name { HostName }
-import ./network { Network }
-import ./problem { Problem }
-import ./range { Range }
-import ./stars
+// Works out which form a text uses, and reads it as that form. This is a part, and not a module of
+// its own, because moving `Notation` would stop callers that save one from building (see
+// netaddr.stet).
+part of netaddr
 
 // What a text turned out to be.
 pub type Notation =
@@ -28,6 +22,8 @@ pub spec fn Notation.is_written_as(self, text: [u8]) -> Bool {
   }
 }
 
+// Works out which form the text uses, and reads it. If only one form will do, call that type's own
+// `parse`, such as `Network.parse`.
 pub fn parse(text: Str) -> Notation fails Problem {
   claim terminates
   claim if succeeds { result.is_written_as(text) }
@@ -88,5 +84,24 @@ pub Notation is Shown, FromText {
     claim if parse(text) returns notation { result == some(notation) } else { result is none }
 
     parse(text) catch _ { none }
+  }
+}
+
+proof fn punctuation_shows_form(notation: Notation, text: [u8]) {
+  require notation.is_written_as(text)
+
+  claim not text.contains("//")
+  claim has_network_marks(text) == (notation is :network(_))
+  claim has_network_marks(text) or has_port_marks(text) == (notation is :endpoint(_))
+  claim has_network_marks(text)
+    or has_port_marks(text)
+    or has_range_marks(text) == (notation is :range(_))
+
+  match notation {
+    :address(value) => forms.host_punctuation(:address(value), text)
+    :network(value) => network.network_shape(value, text)
+    :range(value) => forms.range_punctuation(value, text)
+    :name(value) => forms.host_punctuation(:name(value), text)
+    :endpoint(value) => forms.endpoint_punctuation(value, text)
   }
 }

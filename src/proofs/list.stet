@@ -25,20 +25,47 @@ pub proof fn network_is_a_line(network: Network, line: Str) {
 
   claim not is_exclusion(line)
   claim is_good(line) or is_whole_block(network)
-  claim every range: Range {
-    has_entry(line, range) == stands_for(:network(network), range)
-  }
+  claim every range: Range { has_entry(line, range) == has_same_ends(network, range) }
 
   network_is_bare(network, line)
   no_comment(line, 0)
   prove content_of(line) == line
-  spelling_is_read(:network(network), line)
+  spelling_is_read(line, Range.of_network(network))
   network_is_never_partly_mapped(network)
 }
 
-proof fn spelling_is_read(value: Notation, text: Str) {
-  require value.is_written_as(text), text.size <= Size.max_items()
-  claim notation.parse(text) == value
+proof fn spelling_is_read(text: Str, range: Range) {
+  require spells(text, range), text.size <= Size.max_items()
+  claim read_addresses(text) == range
+}
+
+proof fn entry_punctuation(text: [u8], range: Range) {
+  require spells(text, range)
+
+  claim not text.contains("//")
+  claim if forms.has_network_marks(text) {
+    any network: Network {
+      network.is_written_as(text) and has_same_ends(network, range)
+    }
+  } else {
+    not forms.has_port_marks(text)
+      and if forms.has_range_marks(text) {
+        range.is_written_as(text)
+      } else {
+        range.first == range.last and Host.address(range.first).is_written_as(text)
+      }
+  }
+
+  prove every other: Network {
+    if other.is_written_as(text) { forms.has_network_marks(text) and not text.contains("//") }
+  } by {
+    network.network_shape(other, text)
+  }
+
+  if range.is_written_as(text) { forms.range_punctuation(range, text) }
+  if Host.address(range.first).is_written_as(text) {
+    forms.host_punctuation(:address(range.first), text)
+  }
 }
 
 spec fn is_whole_block(network: Network) -> Bool {

@@ -1,7 +1,7 @@
 // Lemmas about how a network is spelled, and how two networks meet.
 part of network
 
-// Every network has one of the marks that `notation.parse` looks for, and none is a URL.
+// Every network has one of the marks that `netaddr.parse` looks for, and none is a URL.
 pub proof fn network_shape(network: Network, text: [u8]) {
   require network.is_written_as(text)
 
