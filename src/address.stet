@@ -14,7 +14,6 @@ pub table Family | bits: BitCount {
 // An IPv4 or IPv6 address. It keeps nothing of how it was spelled. Addresses sort by their numbers,
 // with all of IPv4 first.
 pub type Address { is_v6: Bool, pub readonly number: U128 }
-  // Guards need this, so it's a `where` (see netaddr.stet).
   where is_v6 or (number.high == 0 and number.low <= 0xffff_ffff)
 
 Address is Ordered

@@ -10,8 +10,8 @@ import ./stars
 // The addresses that begin with the same `prefix_length` bits, such as 10.0.0.0/8. Networks sort by
 // their first addresses, and then from the largest to the smallest.
 pub type Network { pub readonly first: Address, pub readonly prefix_length: BitCount }
-  // Guards need the first rule, and the second takes lemmas to prove (see netaddr.stet).
   where prefix_length <= first.family().bits
+  // Guards need the `where`, and this takes lemmas to prove (see netaddr.stet).
   claim @first.number.bit_and(masks.low_bits(@first.family().bits - @prefix_length)) == u128.zero
 
 Network is Ordered
