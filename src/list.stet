@@ -228,14 +228,12 @@ pub fn read_addresses(text: Str) -> Range fails Problem {
   if text.has('/') or stars.is_pattern(text) { return Range.of_network(Network.parse(text)) }
   proof endpoint.occurrences_of_colon(text)
   has_port = if text.starts_with("[") { text.contains("]:") } else { text.count(":") == 1 }
-  prove has_port == forms.has_port_marks(text)
   if has_port {
     _ = Endpoint.parse(text)  // A malformed one keeps its own reason.
     fail :name_or_port_in_list
   }
 
   is_range = text.has('-') and (text.has(':') or host_name.looks_numeric(text))
-  prove is_range == forms.has_range_marks(text)
   if is_range { return Range.parse(text) }
   :address(address) = Host.parse(text) else fail :name_or_port_in_list
   Range.of_address(address)
