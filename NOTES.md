@@ -1,9 +1,10 @@
 # Notes
 
 ## Open questions
-- May a later version ask programs that save these types to run `stet accept` once? Today they build
-  unchanged, which keeps two near copies in the code. src/stars.stet reads its parts as src/ipv4.stet
-  does, and a list's `read_addresses` picks a form as `netaddr.parse` does.
+- May a later version ask programs that save these types to vouch for a changed reader, with
+  `stet accept TYPE:same`? Today they needn't, which keeps two near copies in the code. src/stars.stet
+  reads its parts as src/ipv4.stet does, and a list's `read_addresses` picks a form as `netaddr.parse`
+  does.
 
 ## Rules that must always hold
 1. A dotted number with a leading zero is refused, wherever it's read as an address, a mask or the

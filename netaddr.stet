@@ -19,9 +19,10 @@ part src/notation  // It has `Notation` and `parse`.
 //   that claim, but only confirms the `proved require` if the program calls that function.
 //
 // A caller that saves these types also keeps a copy of all the code that their `read` and `text`
-// reach. Comments and claims may change, and functions may be moved or renamed. But any other edit
-// to that code, even adding `pub`, or moving a type to another module, can stop the caller from
-// building until its author has confirmed the change with `stet accept`. No test here notices that.
+// reach. If a function there is moved or renamed, the plain `stet accept` before its next release
+// records that. But any other edit to that code, even adding `pub`, or moving a type to another
+// module, can stop the caller from building until its author has vouched for the change. Comments
+// and claims don't count. No test here notices any of this.
 must not panic
 
 import ./src/address
